@@ -4,7 +4,8 @@ must not panic
 import ./device { Temperature }
 
 // Micropascals.
-pub type Pressure = Int where 1 <= it <= 300_000_000_000
+pub type Pressure = Int where 1 <= it <= highest_pressure
+pub const highest_pressure = 300_000_000_000
 
 const coldest = -100_000
 const step = 250
