@@ -1,0 +1,34 @@
+// One cleaning: the mirror is heated until the beam stops getting brighter, and no longer.
+must not panic
+
+import ./device { Light, Temperature }
+import ./observation { dimmest_beam }
+
+pub const setpoint = 80_000
+pub const longest_seconds = 90
+
+// In this time even the fastest dirt stays below `observation.certain_film`.
+pub const interval_seconds = 4 * 3600
+
+const hot_enough = 75_000
+const plateau_seconds = 5
+const plateau_counts = 200
+
+pub type Bake {
+  plateau: Light = 0,
+  seconds_level: Seconds = 0,  // How long the hot mirror's beam has stayed near the plateau.
+}
+
+type Seconds = Int where 0 <= it <= plateau_seconds
+
+pub fn Bake.new() -> Bake { Bake {} }
+
+pub fn Bake.after(self, mirror: Temperature, beam: Light) -> Bake {
+  if mirror < hot_enough or beam < dimmest_beam or (beam - @plateau).abs() > plateau_counts {
+    return Bake { plateau: beam }
+  }
+
+  Bake { ..self, seconds_level: min(@seconds_level + 1, plateau_seconds) }
+}
+
+pub fn Bake.is_done(self) -> Bool { @seconds_level == plateau_seconds }
