@@ -1,7 +1,7 @@
 // What the firmware makes of one second's sample.
 must not panic
 
-import ./device { Light, Temperature }
+import ./device { Light, Sample, Temperature }
 
 // How thick the film looks, in millionths of the target. Dirt looks just like film.
 pub type Film = Int where -2 * target_film <= it <= 250 * target_film
@@ -19,6 +19,10 @@ pub data Observation { mirror: Temperature, film: Film }
 
 // Every second since the start, with none where nothing could be observed. Only proofs keep this.
 pub type Past = ProofOnly<List<Observation?>>
+
+pub fn from_sample(sample: Sample, dry_beam: Light) -> Observation? {
+  Observation { mirror: try sample.mirror, film: try film_from(sample.beam, dry_beam) }
+}
 
 pub fn film_from(beam: Light, dry_beam: Light) -> Film? {
   if beam < dimmest_beam { return none }

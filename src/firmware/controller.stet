@@ -1,0 +1,177 @@
+// The firmware's state machine. It's stepped once a second, and knows only what its samples say.
+must not panic
+
+import ./bake { Bake }
+import ./device { Drive, Light, Sample, Temperature, full_drive }
+import ./observation { Observation, certain_film, dimmest_beam }
+import ./phase { Evidence, is_surely_ice, is_surely_water }
+import ./regulator { Regulator, coldest_setpoint }
+import ./status { Fault, Reading, Status }
+import ./steadiness { Window, has_stayed_steady }
+import ./thermostat { Thermostat }
+
+// How long the cooler may be at its limit before that's a fault.
+const patience_seconds = 600
+
+// How long to rest in a fault before trying whether a bake will cure it.
+const retry_seconds = 600
+
+type Stage = baking(Bake) | regulating | resting(Fault)
+
+// Seconds since something happened. It stops at a day, which is longer than any wait.
+type Timer = Int where 0 <= it <= long_ago
+const long_ago = 86_400
+
+fn tick(timer: Timer) -> Timer { min(timer + 1, long_ago) }
+
+pub type Controller {
+  stage: Stage = :baking(Bake()),
+  in_stage: Timer = 0,
+  since_bake: Timer = 0,
+  at_limit: Timer = 0,
+  within_limits: Timer = 0,
+  pub readonly dry_beam: Light = 0,  // This is measured at the end of each bake.
+  window: Window = Window(),
+  evidence: Evidence = Evidence(),
+  regulator: Regulator = Regulator(),
+  thermostat: Thermostat = Thermostat(),
+}
+  claim @window.past == @evidence.past
+
+pub data Output { drive: Drive, status: Status }
+
+pub spec fn Controller.past(self) -> [Observation?] { @window.past }
+
+pub spec fn Controller.cleaning_streak(self) -> Int {
+  if @stage is :baking(_) { @in_stage } else { 0 }
+}
+
+pub fn Controller.new() -> Controller {
+  claim result.past() == [] and result.cleaning_streak() == 0
+
+  Controller {}
+}
+
+pub fn Controller.step(edit self, sample: Sample) -> Output {
+  claim never allocates
+  claim @past() == (old self).past() + [observation.from_sample(sample, old @dry_beam)]
+
+  // A reading is published only after both film and temperature have stayed steady.
+  claim if result.status is :measuring(reading) {
+    has_stayed_steady(@past()) and sample.mirror == reading.mirror
+  }
+
+  // A doubtful film is never labeled dew or frost, and a certain one always is.
+  claim if result.status is :measuring(reading) {
+    (reading.label == :dew) == is_surely_water(@past())
+      and (reading.label == :frost) == is_surely_ice(@past())
+  }
+
+  // Nobody is told of frost on a thawed mirror or dew on a freezing one, or given a guess.
+  claim if result.status is :measuring(reading) {
+    match reading.label {
+      :dew => reading.mirror > 0
+      :frost => reading.mirror < 0
+      :doubtful => reading.humidity is none
+    }
+  }
+
+  // Cleaning never goes on for more than 90 seconds in a row.
+  claim @cleaning_streak()
+    == if result.status is :cleaning { (old self).cleaning_streak() + 1 } else { 0 }
+  claim @cleaning_streak() <= 90
+
+  // The mirror is never heated or cooled blind.
+  claim if sample.mirror is none {
+    result.drive == 0 and result.status is :fault(:no_thermometer)
+  }
+
+  second = observation.from_sample(sample, @dry_beam)
+  @window.observe(second)
+  @evidence.observe(second)
+  @regulator.observe(second, @evidence.label())
+
+  @change_stage(sample)
+  output = @act(sample, second)
+  @in_stage = tick(@in_stage)
+  @since_bake = tick(@since_bake)
+  output
+}
+
+fn Controller.change_stage(edit self, sample: Sample) {
+  mirror = sample.mirror else return @enter(:resting(:no_thermometer))
+  is_dark = sample.beam < dimmest_beam
+  match @stage {
+    :baking(so_far) => {
+      progress = so_far.after(mirror, sample.beam)
+      if progress.is_done() {
+        @dry_beam = sample.beam
+        @since_bake = 0
+        @enter(:regulating)
+      } else if @in_stage >= bake.longest_seconds {
+        @enter(:resting(if is_dark { :dark_beam } else { :bake_failed }))
+      } else {
+        @stage = :baking(progress)
+      }
+    }
+    :regulating => {
+      if is_dark {
+        @enter(:resting(:dark_beam))
+      } else if @since_bake >= bake.interval_seconds {
+        @enter(:baking(Bake()))
+      }
+    }
+    // Anything may have settled on the mirror meanwhile, so the way out is through a bake.
+    :resting(fault) => {
+      has_cleared = fault == :no_thermometer or (fault == :dark_beam and not is_dark)
+      if has_cleared or @in_stage >= retry_seconds { @enter(:baking(Bake())) }
+    }
+  }
+}
+
+fn Controller.enter(edit self, stage: Stage) {
+  @stage = stage
+  @in_stage = 0
+  @at_limit = 0
+  @within_limits = 0
+}
+
+fn Controller.act(edit self, sample: Sample, second: Observation?) -> Output {
+  proved require @stage is :resting(_) or sample.mirror is not none
+  proved require @stage is :resting(_) | :baking(_) or second is not none
+
+  match @stage {
+    :resting(fault) => Output { drive: @thermostat.rest(), status: :fault(fault) }
+    :baking(_) => {
+      drive = @thermostat.drive_toward(bake.setpoint, sample.mirror else never)
+      Output { drive, status: :cleaning }
+    }
+    :regulating => {
+      seen = second else never
+      drive = @regulate(seen)
+      Output { drive, status: @regulating_status(seen, sample) }
+    }
+  }
+}
+
+fn Controller.regulate(edit self, seen: Observation) -> Drive {
+  setpoint = @setpoint(seen)
+  drive = @thermostat.drive_toward(setpoint, seen.mirror)
+  is_at_limit = setpoint == coldest_setpoint or drive.abs() == full_drive
+  @at_limit = if is_at_limit { tick(@at_limit) } else { 0 }
+  @within_limits = if is_at_limit { 0 } else { tick(@within_limits) }
+  drive
+}
+
+fn Controller.setpoint(self, seen: Observation) -> Temperature {
+  if seen.film < certain_film { return coldest_setpoint }  // Cool until mist forms.
+  @regulator.setpoint(seen.film, @evidence.label())
+}
+
+fn Controller.regulating_status(self, seen: Observation, sample: Sample) -> Status {
+  if @at_limit > patience_seconds { return :fault(:out_of_reach) }
+
+  // In very dry air, a mirror that's stuck at its limit looks steady without being in balance.
+  if @within_limits < steadiness.required_seconds or not @window.is_steady() { return :settling }
+  :measuring(Reading(@evidence.label(), seen.mirror, sample.air))
+}

@@ -1,0 +1,48 @@
+// These feed the controller scripted samples, which take no notice of its drive.
+const hot_and_dry = Sample { mirror: 80_000, air: 20_000, beam: 900_000 }
+const misted = Sample { mirror: 10_000, air: 20_000, beam: 600_000 }
+const dark = Sample { ..misted, beam: 0 }
+
+// Repeats a sample, and expects the same status each time.
+fn Controller.stays(edit self, status: Status, seconds: Int, sample: Sample) {
+  for _ in 0..seconds { expect @step(sample).status == status }
+}
+
+fn freshly_baked() -> Controller {
+  var controller = Controller()
+  controller.stays(:cleaning, 5, hot_and_dry)
+  expect controller.step(hot_and_dry) == Output { drive: -full_drive, status: :settling }
+  controller
+}
+
+test "it bakes, cools, waits for a steady minute, and measures until the next bake is due" {
+  var controller = freshly_baked()
+  controller.stays(:settling, 1, Sample { ..misted, beam: hot_and_dry.beam })
+  controller.stays(:settling, 59, misted)
+  controller.stays(:measuring(Reading(:dew, 10_000, 20_000)), 4 * 3600 - 61, misted)
+  controller.stays(:cleaning, 1, misted)
+}
+
+test "a bake that gets nowhere is given up after 90 seconds, and tried again after 10 minutes" {
+  (sample, fault) = each((misted, Fault.bake_failed), (dark, Fault.dark_beam))
+  var controller = Controller()
+  for _ in 0..2 {
+    controller.stays(:cleaning, 90, sample)
+    controller.stays(:fault(fault), 600, sample)
+  }
+}
+
+test "a sensor's fault rests the cooler at once, and ends with a bake" {
+  (sample, fault) =
+    each((Sample { ..misted, mirror: none }, Fault.no_thermometer), (dark, Fault.dark_beam))
+  var controller = freshly_baked()
+  expect controller.step(sample) == Output { drive: 0, status: :fault(fault) }
+  controller.stays(:cleaning, 1, misted)
+}
+
+test "10 minutes without mist is a fault, but the cooler keeps trying" {
+  too_dry = Sample { ..hot_and_dry, mirror: -45_000 }
+  var controller = freshly_baked()
+  controller.stays(:settling, 599, too_dry)
+  expect controller.step(too_dry) == Output { drive: -full_drive, status: :fault(:out_of_reach) }
+}
