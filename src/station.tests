@@ -1,4 +1,5 @@
 // These run the whole instrument, and compare what it publishes with what was really there.
+import ./firmware/phase { Label }
 import ./firmware/status { Reading }
 
 // A label matches the real film, and a vapor pressure is within 1% of the air's.
@@ -39,4 +40,43 @@ test "air that's too dry for the cooler gives a fault, and no reading" {
   air = each("30 0.1", "-70 0")
   totals = checked_run("0:00 {air} 100\n5:00 {air} 100")
   expect totals.measuring() == 0 and totals.fault > 16_000
+}
+
+test "a doubtful film is frozen after each bake, and then read as frost" {
+  air = each("0 85", "-5 100", "-20 60", "-40 70", "15 20")
+  totals = checked_run("0:00 {air} 100\n9:00 {air} 100")
+  expect totals.frost == totals.measuring() and totals.fault == 0
+  expect totals.gaps == 3 and totals.longest_gap < 300 and totals.frost > 31_500
+}
+
+test "a film that's too near zero to freeze stays doubtful" {
+  totals = checked_run("0:00 0 97 0\n2:00 0 97 0")
+  expect totals.doubtful == totals.measuring() and totals.doubtful > 7000
+}
+
+test "if the cooler can't get cold enough to be sure, the film stays doubtful" {
+  totals = checked_run("0:00 30 8 0\n2:00 30 8 0")
+  expect totals.doubtful == totals.measuring() and totals.doubtful > 6000
+}
+
+test "a failed freeze is tried again, before the next bake" {
+  expect checked_run("0:00 26 10 0\n0:10 26 10 0\n0:20 20 14 0\n1:00 20 14 0").frost > 1400
+}
+
+test "through a freeze and a thaw, doubt always comes between dew and frost" {
+  var labels = List<Label>()
+  history = weather.parse("0:00 5 90 5\n3:00 -8 90 5\n6:00 5 90 5")
+  _ = run(history, 1, (second, rig) => {
+    if second.output.status is :measuring(reading) {
+      expect_true(reading, second.conditions, rig)
+      if labels.last() != reading.label { labels.push(reading.label) }
+    }
+  })
+
+  expect labels == [:dew, :doubtful, :frost, :doubtful, :dew]
+}
+
+test "a dew point that moves over 6 degrees an hour is never steady" {
+  totals = checked_run("0:00 5 90 5\n1:30 -8 90 5")
+  expect totals.measuring() == 0 and totals.fault == 0
 }

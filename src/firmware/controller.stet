@@ -16,7 +16,19 @@ const patience_seconds = 600
 // How long to rest in a fault before trying whether a bake will cure it.
 const retry_seconds = 600
 
-type Stage = baking(Bake) | regulating | resting(Fault)
+// Any nearer to zero, the thick ice that a freeze leaves couldn't be thinned without melting it.
+const warmest_worth_freezing = -1000
+const freezing_setpoint = phase.freezing_temperature - 5000
+const longest_freeze_seconds = 60
+const refreeze_seconds = 1800
+
+// Ice is thinned no warmer than this, so that it stays beyond doubt.
+const ice_ceiling = -300
+
+// After a freeze, the regulator's estimate takes this long to recover from the plunge.
+const recovery_seconds = 60
+
+type Stage = baking(Bake) | regulating | freezing | resting(Fault)
 
 // Seconds since something happened. It stops at a day, which is longer than any wait.
 type Timer = Int where 0 <= it <= long_ago
@@ -28,6 +40,7 @@ pub type Controller {
   stage: Stage = :baking(Bake()),
   in_stage: Timer = 0,
   since_bake: Timer = 0,
+  since_freeze: Timer = long_ago,
   at_limit: Timer = 0,
   within_limits: Timer = 0,
   pub readonly dry_beam: Light = 0,  // This is measured at the end of each bake.
@@ -91,14 +104,15 @@ pub fn Controller.step(edit self, sample: Sample) -> Output {
   @evidence.observe(second)
   @regulator.observe(second, @evidence.label())
 
-  @change_stage(sample)
+  @change_stage(sample, second)
   output = @act(sample, second)
   @in_stage = tick(@in_stage)
   @since_bake = tick(@since_bake)
+  @since_freeze = tick(@since_freeze)
   output
 }
 
-fn Controller.change_stage(edit self, sample: Sample) {
+fn Controller.change_stage(edit self, sample: Sample, second: Observation?) {
   mirror = sample.mirror else return @enter(:resting(:no_thermometer))
   is_dark = sample.beam < dimmest_beam
   match @stage {
@@ -107,6 +121,7 @@ fn Controller.change_stage(edit self, sample: Sample) {
       if progress.is_done() {
         @dry_beam = sample.beam
         @since_bake = 0
+        @since_freeze = long_ago
         @enter(:regulating)
       } else if @in_stage >= bake.longest_seconds {
         @enter(:resting(if is_dark { :dark_beam } else { :bake_failed }))
@@ -119,6 +134,16 @@ fn Controller.change_stage(edit self, sample: Sample) {
         @enter(:resting(:dark_beam))
       } else if @since_bake >= bake.interval_seconds {
         @enter(:baking(Bake()))
+      } else if second is some(seen) and @should_freeze(seen) {
+        @enter(:freezing)
+      }
+    }
+    :freezing => {
+      if is_dark {
+        @enter(:resting(:dark_beam))
+      } else if @evidence.label() == :frost or @in_stage >= longest_freeze_seconds {
+        @since_freeze = 0
+        @enter(:regulating)
       }
     }
     // Anything may have settled on the mirror meanwhile, so the way out is through a bake.
@@ -127,6 +152,13 @@ fn Controller.change_stage(edit self, sample: Sample) {
       if has_cleared or @in_stage >= retry_seconds { @enter(:baking(Bake())) }
     }
   }
+}
+
+fn Controller.should_freeze(self, seen: Observation) -> Bool {
+  @evidence.label() == :doubtful
+    and seen.film >= certain_film
+    and @since_freeze >= refreeze_seconds
+    and @regulator.balance_point(:doubtful) < warmest_worth_freezing
 }
 
 fn Controller.enter(edit self, stage: Stage) {
@@ -145,6 +177,10 @@ fn Controller.act(edit self, sample: Sample, second: Observation?) -> Output {
     :baking(_) => {
       drive = @thermostat.drive_toward(bake.setpoint, sample.mirror else never)
       Output { drive, status: :cleaning }
+    }
+    :freezing => {
+      drive = @thermostat.drive_toward(freezing_setpoint, sample.mirror else never)
+      Output { drive, status: :settling }
     }
     :regulating => {
       seen = second else never
@@ -165,7 +201,14 @@ fn Controller.regulate(edit self, seen: Observation) -> Drive {
 
 fn Controller.setpoint(self, seen: Observation) -> Temperature {
   if seen.film < certain_film { return coldest_setpoint }  // Cool until mist forms.
-  @regulator.setpoint(seen.film, @evidence.label())
+  wanted = @regulator.setpoint(seen.film, @evidence.label())
+  if wanted > ice_ceiling and @should_keep_ice() { ice_ceiling } else { wanted }
+}
+
+// In a thaw, the ice has to be let go.
+fn Controller.should_keep_ice(self) -> Bool {
+  @evidence.label() == :frost
+    and (@since_freeze < recovery_seconds or @regulator.balance_point(:frost) < ice_ceiling)
 }
 
 fn Controller.regulating_status(self, seen: Observation, sample: Sample) -> Status {
