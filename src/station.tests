@@ -1,20 +1,42 @@
 // These run the whole instrument, and compare what it publishes with what was really there.
+import random
 import ./firmware/phase { Label }
-import ./firmware/status { Reading }
+import ./firmware/status { Humidity }
 
-// A label matches the real film, and a vapor pressure is within 1% of the air's.
-fn expect_true(reading: Reading, conditions: Conditions, rig: Mirror) {
-  expect rig.film > 0.0
-  if reading.label != :doubtful { expect rig.has_ice() == (reading.label == :frost) }
-  if reading.humidity is some(humidity) {
-    expect (F64(humidity.pressure) / 1e6 / mirror.vapor_pascals(conditions) - 1.0).abs() < 0.01
-    expect (F64(humidity.per_mille) / 10.0 - conditions.humidity_percent).abs() < 1.0
-  }
+// The accuracy is 1% for the control loops, plus 0.05 Pa for dirt that gathers like film.
+fn is_accurate(humidity: Humidity, pascals: F64, air_celsius: F64) -> Bool {
+  tolerance = 0.01 + 0.05 / pascals
+  saturated = mirror.vapor_pascals(Conditions { air_celsius, humidity_percent: 100.0 })
+  (F64(humidity.pressure) / 1e6 / pascals - 1.0).abs() < tolerance
+    and (F64(humidity.per_mille) / 1000.0 - pascals / saturated).abs() < tolerance
 }
 
-fn checked_run(text: Str, seed: u64 = 1) -> Tally {
+// The weather changes evenly, so it also took every value between those of two seconds.
+fn nearest_passed_through(values: Deque<F64>, wanted: F64) -> F64 {
+  var lowest = values[0], highest = values[0]
+  for value in values {
+    lowest = min(lowest, value)
+    highest = max(highest, value)
+  }
+
+  wanted.clamp(lowest, highest)
+}
+
+// Expects each label to match the real film, and each humidity the real air. A sudden change takes
+// a few seconds to show in the film, so `lag_seconds` says how old the air's vapor may be.
+fn checked_run(text: Str, seed: u64 = 1, lag_seconds: Int = 0) -> Tally {
+  var recent = Deque<F64>()
   run(weather.parse(text), seed, (second, rig) => {
-    if second.output.status is :measuring(reading) { expect_true(reading, second.conditions, rig) }
+    recent.push_back(mirror.vapor_pascals(second.conditions))
+    if recent.size > lag_seconds + 1 { _ = recent.pop_front() }
+
+    :measuring(reading) = second.output.status else return
+    expect rig.film > 0.0
+    if reading.label != :doubtful { expect rig.has_ice() == (reading.label == :frost) }
+    if reading.humidity is some(humidity) {
+      pascals = nearest_passed_through(recent, F64(humidity.pressure) / 1e6)
+      expect is_accurate(humidity, pascals, second.conditions.air_celsius)
+    }
   })
 }
 
@@ -36,8 +58,8 @@ test "the dirt of a long outage blacks out the beam, and is still baked off" {
   expect totals.fault == 120 * 3600 and totals.dew > 3300
 }
 
-test "air that's too dry for the cooler gives a fault, and no reading" {
-  air = each("30 0.1", "-70 0")
+test "air that's too dry for the instrument gives a fault, and no reading" {
+  air = each("30 0.1", "-70 0", "-70 47")
   totals = checked_run("0:00 {air} 100\n5:00 {air} 100")
   expect totals.measuring() == 0 and totals.fault > 16_000
 }
@@ -64,12 +86,13 @@ test "a failed freeze is tried again, before the next bake" {
 }
 
 test "through a freeze and a thaw, doubt always comes between dew and frost" {
+  text = "0:00 5 90 5\n3:00 -8 90 5\n6:00 5 90 5"
+  _ = checked_run(text)
+
   var labels = List<Label>()
-  history = weather.parse("0:00 5 90 5\n3:00 -8 90 5\n6:00 5 90 5")
-  _ = run(history, 1, (second, rig) => {
-    if second.output.status is :measuring(reading) {
-      expect_true(reading, second.conditions, rig)
-      if labels.last() != reading.label { labels.push(reading.label) }
+  _ = run(weather.parse(text), 1, (second, _) => {
+    if second.output.status is :measuring(reading) and labels.last() != reading.label {
+      labels.push(reading.label)
     }
   })
 
@@ -79,4 +102,53 @@ test "through a freeze and a thaw, doubt always comes between dew and frost" {
 test "a dew point that moves over 6 degrees an hour is never steady" {
   totals = checked_run("0:00 5 90 5\n1:30 -8 90 5")
   expect totals.measuring() == 0 and totals.fault == 0
+}
+
+test "when the air suddenly dries, the readings stop within seconds" {
+  text = "0:00 0 0 0\n0:01 0 5 0\n0:03 0 5 0\n0:04 0 0 0\n0:05 0 0 0"
+  expect checked_run(text, 0, lag_seconds: 5).frost > 0
+}
+
+test "a film that coasts past its target under a dead cooler gives no reading" {
+  text = "0:00 -54 72 0\n0:05 -52 79 0 cooler_dead\n0:08 -45 75 0 cooler_dead\n0:18 -44 1 0"
+  expect checked_run(text, 0).measuring() == 0
+}
+
+test "readings stop as soon as a dying cooler lets the mirror drift" {
+  text = "0:00 0 0 0\n0:01 -29 0 0\n1:05 -44 56 5 cooler_dead\n1:32 -10 0 0"
+  _ = run(weather.parse(text), 0, (second, _) => {
+    if second.time >= 3900 {
+      expect (second.output.status is :measuring(_)) == (second.time == 3900)
+    }
+  })
+}
+
+data Spell { minutes: Minutes, air: Air, humidity: Percent, dirt: Percent, mishap: weather.Mishap? }
+type Minutes = Int where 1 <= it <= 300
+type Air = Int where -70 <= it <= 50
+type Percent = Int where 0 <= it <= 100
+
+test "whatever the weather, each reading is true" (spells: [Spell; 5], seed: u64) {
+  var text = "", minute = 0
+  for spell in spells {
+    text += "{minute / 60}:{(minute % 60).zero_pad(2)} {spell.air} {spell.humidity} {spell.dirt} "
+    text += "{spell.mishap?.name else ""}\n"
+    minute += spell.minutes
+  }
+
+  _ = checked_run(text, seed, lag_seconds: 10)
+}
+
+// Generated weather seldom lingers near zero, where the film's state is hardest to know.
+test "each reading is true through a dirty month of weather that wanders around freezing" {
+  var rng = random.new(each(u64(1), 2, 3)), text = "", minute = 0
+  while minute < 30 * 24 * 60 {
+    mishap = if rng.chance(0.05) { rng.choice(weather.Mishap.all) } else { none }
+    text += "{minute / 60}:{(minute % 60).zero_pad(2)} {rng.float() * 7.0 - 3.5} "
+    text += "{rng.between(85, 100)} 100 {mishap?.name else ""}\n"
+    minute += rng.between(1, 120)
+  }
+
+  totals = checked_run(text, rng.next(), lag_seconds: 10)
+  expect min(totals.dew, min(totals.frost, totals.doubtful)) > totals.seconds() / 10
 }

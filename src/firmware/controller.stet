@@ -2,7 +2,7 @@
 must not panic
 
 import ./bake { Bake }
-import ./device { Drive, Light, Sample, Temperature, full_drive }
+import ./device { Drive, Light, Sample, Temperature }
 import ./observation { Observation, certain_film, dimmest_beam }
 import ./phase { Evidence, is_surely_ice, is_surely_water }
 import ./regulator { Regulator, coldest_setpoint }
@@ -10,7 +10,13 @@ import ./status { Fault, Reading, Status }
 import ./steadiness { Window, has_stayed_steady }
 import ./thermostat { Thermostat }
 
-// How long the cooler may be at its limit before that's a fault.
+// In drier air than this, dirt can gather nearly as fast as frost, which spoils the balance.
+const lowest_reading = -60_000
+
+// The mirror is under control while it's this near its setpoint, and not below the lowest reading.
+const tracking_tolerance = 50
+
+// How long the mirror may be out of control before that's a fault.
 const patience_seconds = 600
 
 // How long to rest in a fault before trying whether a bake will cure it.
@@ -41,8 +47,8 @@ pub type Controller {
   in_stage: Timer = 0,
   since_bake: Timer = 0,
   since_freeze: Timer = long_ago,
-  at_limit: Timer = 0,
-  within_limits: Timer = 0,
+  out_of_control: Timer = 0,
+  under_control: Timer = 0,
   pub readonly dry_beam: Light = 0,  // This is measured at the end of each bake.
   window: Window = Window(),
   evidence: Evidence = Evidence(),
@@ -154,18 +160,19 @@ fn Controller.change_stage(edit self, sample: Sample, second: Observation?) {
   }
 }
 
+// A film that balances below the freezing setpoint needs no forcing, which would only warm it.
 fn Controller.should_freeze(self, seen: Observation) -> Bool {
   @evidence.label() == :doubtful
     and seen.film >= certain_film
     and @since_freeze >= refreeze_seconds
-    and @regulator.balance_point(:doubtful) < warmest_worth_freezing
+    and freezing_setpoint < @regulator.balance_point(:doubtful) < warmest_worth_freezing
 }
 
 fn Controller.enter(edit self, stage: Stage) {
   @stage = stage
   @in_stage = 0
-  @at_limit = 0
-  @within_limits = 0
+  @out_of_control = 0
+  @under_control = 0
 }
 
 fn Controller.act(edit self, sample: Sample, second: Observation?) -> Output {
@@ -192,11 +199,11 @@ fn Controller.act(edit self, sample: Sample, second: Observation?) -> Output {
 
 fn Controller.regulate(edit self, seen: Observation) -> Drive {
   setpoint = @setpoint(seen)
-  drive = @thermostat.drive_toward(setpoint, seen.mirror)
-  is_at_limit = setpoint == coldest_setpoint or drive.abs() == full_drive
-  @at_limit = if is_at_limit { tick(@at_limit) } else { 0 }
-  @within_limits = if is_at_limit { 0 } else { tick(@within_limits) }
-  drive
+  is_controlled =
+    (setpoint - seen.mirror).abs() <= tracking_tolerance and seen.mirror >= lowest_reading
+  @under_control = if is_controlled { tick(@under_control) } else { 0 }
+  @out_of_control = if is_controlled { 0 } else { tick(@out_of_control) }
+  @thermostat.drive_toward(setpoint, seen.mirror)
 }
 
 fn Controller.setpoint(self, seen: Observation) -> Temperature {
@@ -212,9 +219,10 @@ fn Controller.should_keep_ice(self) -> Bool {
 }
 
 fn Controller.regulating_status(self, seen: Observation, sample: Sample) -> Status {
-  if @at_limit > patience_seconds { return :fault(:out_of_reach) }
+  if @out_of_control > patience_seconds { return :fault(:out_of_reach) }
 
-  // In very dry air, a mirror that's stuck at its limit looks steady without being in balance.
-  if @within_limits < steadiness.required_seconds or not @window.is_steady() { return :settling }
+  // In very dry air, the film changes so slowly that a stuck mirror looks steady without being in
+  // balance.
+  if @under_control < steadiness.required_seconds or not @window.is_steady() { return :settling }
   :measuring(Reading(@evidence.label(), seen.mirror, sample.air))
 }

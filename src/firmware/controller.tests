@@ -1,4 +1,6 @@
 // These feed the controller scripted samples, which take no notice of its drive.
+import ./device { full_drive }
+
 const hot_and_dry = Sample { mirror: 80_000, air: 20_000, beam: 900_000 }
 const misted = Sample { mirror: 10_000, air: 20_000, beam: 600_000 }
 const dark = Sample { ..misted, beam: 0 }
@@ -17,9 +19,9 @@ fn freshly_baked() -> Controller {
 
 test "it bakes, cools, waits for a steady minute, and measures until the next bake is due" {
   var controller = freshly_baked()
-  controller.stays(:settling, 1, Sample { ..misted, beam: hot_and_dry.beam })
+  controller.stays(:settling, 100, Sample { ..misted, beam: 595_000 })  // This is 2.5% too thick.
   controller.stays(:settling, 59, misted)
-  controller.stays(:measuring(Reading(:dew, 10_000, 20_000)), 4 * 3600 - 61, misted)
+  controller.stays(:measuring(Reading(:dew, 10_000, 20_000)), 4 * 3600 - 160, misted)
   controller.stays(:cleaning, 1, misted)
 }
 
