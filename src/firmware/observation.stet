@@ -21,6 +21,15 @@ pub data Observation { mirror: Temperature, film: Film }
 pub type Past = ProofOnly<List<Observation?>>
 
 pub fn from_sample(sample: Sample, dry_beam: Light) -> Observation? {
+  claim (result is none) == (sample.mirror is none or sample.beam < dimmest_beam)
+  claim if result is some(seen) { sample.mirror == seen.mirror }
+
+  // The film is the one that would dim the dry beam to this one, rounded down.
+  claim if result is some(seen) {
+    sample.beam * (2_000_000 + seen.film) <= dry_beam * 2_000_000
+      and dry_beam * 2_000_000 < sample.beam * (2_000_001 + seen.film)
+  }
+
   Observation { mirror: try sample.mirror, film: try film_from(sample.beam, dry_beam) }
 }
 
