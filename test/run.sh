@@ -1,8 +1,31 @@
 #!/bin/sh
-# Runs the built program, $PROGRAM, in an empty folder.
+# Runs the built program, $PROGRAM, through a whole northern winter: 180 days, from a mild fall down
+# to about -40 degrees and back.
 set -eu
 
-printf '0:00 -10 80 0\n0:05 -10 80 0\n' | "$PROGRAM" > out
-grep -q '^# 300 s' out
+awk 'BEGIN {
+  pi = atan2(0, -1)
+  for (hour = 0; hour <= 4320; hour++) {
+    air = 8 - 36 * sin(pi * hour / 4320) + 8 * sin(hour / 23) + 4 * sin(pi * hour / 12)
+    printf "%d:00 %.2f 75 %.1f\n", hour, air, 50 + 50 * sin(hour / 40)
+  }
+}' > winter
 
-"$PROGRAM" --help | grep -q usage
+"$PROGRAM" winter > out
+
+awk '
+  function check(holds, what) { if (!holds) { print "expected " what ": " $0; failed = 1; exit } }
+
+  $2 == "dew" { dew++; check($3 > 0, "dew above zero") }
+  $2 == "frost" { frost++; check($3 < 0, "frost below zero") }
+  $2 == "dew" || $2 == "frost" { check($5 + 0 >= 74.5 && $5 + 0 <= 75.5, "75% humidity") }
+  $2 == "doubtful" { doubtful++; check($5 == "-", "no humidity") }
+  $3 == "s:" {
+    totals++
+    check($2 == 4320 * 3600 && $4 + $6 + $8 + $10 == $2, "every second once")
+    check($4 > 0.98 * $2 && $10 == 0, "98% of the time measuring, and no fault")
+  }
+  $3 == "gaps:" { totals++; check($7 < 600, "no cleaning gap of 10 minutes") }
+
+  END { exit failed || !(dew && frost && doubtful && totals == 2) }
+' out
