@@ -1,3 +1,53 @@
 # Chilled mirror hygrometer
 
-Runs a simulated hygrometer through a made-up weather history. SPEC.md describes it.
+Cools a simulated mirror until mist dims a reflected beam, and holds that film steady to measure the air's humidity. Below freezing the film may be water or ice, which give different answers, so the instrument plunges below -40 °C to be sure that it's ice. Every four hours it bakes off the dirt.
+
+    stet build -o tmp/hygrometer
+    tmp/hygrometer examples/cold-snap.txt --every 7200
+
+```text
+#     time  what      mirror_c   vapor_pa  humidity
+   0:00:00  cleaning
+   0:00:12  settling
+   0:02:04  measuring
+   0:02:04  dew          2.772    745.511     92.0%
+   2:02:04  dew          0.262    622.908     90.7%
+   2:09:41  doubtful     0.098          -         -
+   3:02:29  settling
+   3:08:36  measuring
+   3:08:36  frost       -0.995    562.929     89.9%
+...
+# 172800 s: 167947 measuring, 2054 settling, 669 cleaning, 2130 fault
+# measuring: 15490 s dew, 148593 s frost, 3864 s doubtful
+# cleaning gaps: 16, the longest 214 s
+```
+
+A line is either a change of state or a reading. Readings are printed once a minute unless `--every` gives other seconds. `--trace` prints each second's temperature, beam and drive instead, beside what the film really is. `--seed` changes the noise. The exit code is 1 for a mistake in the weather, 2 for a wrong option or an unreadable file, and 3 if output was lost.
+
+## The weather
+It comes from a file or standard input, with at least two rows in order of time. `#` starts a comment. The numbers change evenly between rows, and the run lasts from the first row to the last.
+
+| Column | Holds |
+|-|-|
+| time | `H:MM` or `H:MM:SS`, where the hours go on past 24 |
+| air | -70 to 50 °C |
+| humidity | 0 to 100%, relative to water even below freezing, as in the output |
+| dirt | 0 to 100% of the beam lost in a day |
+| mishap (optional) | `beam_blocked`, `cooler_dead` or `thermometer_dead`, until the next row |
+
+## The code
+src/firmware is the instrument, starting from controller.stet. It runs in fixed point, and sees only two thermometers and the beam. src/mirror.stet simulates the hardware, and src/station.stet joins the two.
+
+## What's proved
+For any signals at all from the sensors:
+- A reading is published only if, for the last 60 seconds, the film was within 2% of its target and the mirror stayed within a span of 0.1 °C.
+- It's labeled dew just when the film has been above 0.1 °C for 30 seconds. It's labeled frost just when the film spent 3 seconds below -40 °C, and has been in sight and below -0.1 °C ever since. Any other is labeled doubtful, and has no humidity.
+- Each second is counted as exactly one of measuring, settling, cleaning or fault, and the counts add up to the history's length.
+- Cleaning never goes on for more than 90 seconds in a row.
+- The cooler is off whenever the mirror's thermometer is out.
+- The firmware never overflows, panics or allocates.
+
+## What's only tested
+- That readings come at all. In a 180-day winter, which takes under 3 seconds to run, the instrument measures over 98% of the time. The gap from the start of a bake to the next reading is usually about 3 minutes there, and always under 10.
+- That labels match the simulated film, and that the vapor pressure is within 1% plus 0.05 Pa of the air's. After a sudden change, it may be up to 10 seconds out of date.
+- Reading the weather, the simulation, the vapor tables and the printing.
