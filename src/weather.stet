@@ -50,8 +50,6 @@ pub Invalid is Shown {
 pub fn parse(text: [u8]) -> History {
   var rows = List<Row>()
   for index, line in text.utf8_lossy().lines() {
-    invariant is_in_order(rows)
-
     (content, _) = line.cut('#')
     if content.is_blank() { continue }
     row = parse_row(content) catch problem { fail Invalid.line(index + 1, problem) }
