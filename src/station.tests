@@ -4,11 +4,21 @@ import ./firmware/phase { Label }
 import ./firmware/status { Humidity }
 
 // The accuracy is 1% for the control loops, plus 0.05 Pa for dirt that gathers like film.
+fn allowed_error(pascals: F64) -> F64 { 0.01 * pascals + 0.05 }
+
+// The percent has the same accuracy, and is then rounded to a tenth.
 fn is_accurate(humidity: Humidity, pascals: F64, air_celsius: F64) -> Bool {
-  tolerance = 0.01 + 0.05 / pascals
   saturated = mirror.vapor_pascals(Conditions { air_celsius, humidity_percent: 100.0 })
-  (F64(humidity.pressure) / 1e6 / pascals - 1.0).abs() < tolerance
-    and (F64(humidity.per_mille) / 1000.0 - pascals / saturated).abs() < tolerance
+  (F64(humidity.pressure) / 1e6 - pascals).abs() < allowed_error(pascals)
+    and (F64(humidity.per_mille) / 1000.0 - pascals / saturated).abs()
+      < allowed_error(pascals) / saturated + 0.0005
+}
+
+test "in dry air, the percent is held to the same accuracy as the pressure" {
+  // At 0 degrees, 6.112 Pa is 1.0%.
+  for per_mille in 9..=11 {
+    expect is_accurate(Humidity { pressure: 6_112_000, per_mille }, 6.112, 0.0) == (per_mille == 10)
+  }
 }
 
 // The weather changes evenly, so it also took every value between those of two seconds.
@@ -123,24 +133,75 @@ test "readings stop as soon as a dying cooler lets the mirror drift" {
   })
 }
 
-data Spell { minutes: Minutes, air: Air, humidity: Percent, dirt: Percent, mishap: weather.Mishap? }
-type Minutes = Int where 1 <= it <= 300
+fn row(time: Int, air: F64, humidity: F64, dirt: Int, mishap: weather.Mishap? = none) -> Text {
+  "{time / 3600}:{(time / 60 % 60).zero_pad(2)}:{(time % 60).zero_pad(2)} "
+    + "{air} {humidity} {dirt} {mishap?.name else ""}\n"
+}
+
+data Spell { length: Length, air: Air, humidity: Percent, dirt: Percent, mishap: weather.Mishap? }
+type Length = minutes(Count) | seconds(Count)
+type Count = Int where 1 <= it <= 300
 type Air = Int where -70 <= it <= 50
 type Percent = Int where 0 <= it <= 100
 
 test "whatever the weather, each reading is true" (spells: [Spell; 5], seed: u64) {
-  var text = "", minute = 0
+  var text = "", time = 0
   for spell in spells {
-    text += "{minute / 60}:{(minute % 60).zero_pad(2)} {spell.air} {spell.humidity} {spell.dirt} "
-    text += "{spell.mishap?.name else ""}\n"
-    minute += spell.minutes
+    text += row(time, F64(spell.air), F64(spell.humidity), spell.dirt, spell.mishap)
+    time += match spell.length {
+      :minutes(count) => count * 60
+      :seconds(count) => count
+    }
   }
 
   _ = checked_run(text, seed, lag_seconds: 10)
 }
 
+// A step up or down, which is as likely to be a thousandth of `largest` as a tenth of it.
+fn jolt(edit rng: random.Rng, largest: F64) -> F64 {
+  largest * (rng.float() * 2.0 - 1.0) * (-9.0 * rng.float()).exp()
+}
+
+// Calm spells, each of which ends in a gust of rows that are a second to a minute apart.
+fn gusty_weather(edit rng: random.Rng) -> Text {
+  var air = rng.float() * 120.0 - 70.0, humidity = 100.0 * rng.float().powi(2), text = "", time = 0
+  dirt = rng.between(0, 100)
+  for _ in 0..4 {
+    text += row(time, air, humidity, dirt)
+    time += rng.between(200, 600)
+    for _ in 0..rng.between(1, 4) {
+      mishap = if rng.chance(0.1) { rng.choice(weather.Mishap.all) } else { none }
+      text += row(time, air, humidity, dirt, mishap)
+      time += rng.between(1, if rng.chance(0.5) { 3 } else { 60 })
+      air = (air + jolt(edit rng, 60.0)).clamp(-70.0, 50.0)
+      humidity = (humidity * jolt(edit rng, 4.0).exp()).clamp(0.0, 100.0)
+    }
+  }
+
+  text + row(time, air, humidity, dirt)
+}
+
+// Weather that's drawn row by row is seldom calm enough to have readings when a gust arrives.
+test "each reading is true when a gust interrupts the readings" (seed: u64) {
+  var rng = random.new(seed)
+  _ = checked_run(gusty_weather(edit rng), seed, lag_seconds: 10)
+}
+
+test "each reading is true through 500 gusty histories, which have plenty of them" {
+  set_time_limit(120s)
+  var rng = random.new(1), humidities = 0, seconds = 0
+  for _ in 0..500 {
+    totals = checked_run(gusty_weather(edit rng), rng.next(), lag_seconds: 10)
+    humidities += totals.dew + totals.frost
+    seconds += totals.seconds()
+  }
+
+  expect humidities > seconds / 3
+}
+
 // Generated weather seldom lingers near zero, where the film's state is hardest to know.
 test "each reading is true through a dirty month of weather that wanders around freezing" {
+  set_time_limit(120s)
   var rng = random.new(each(u64(1), 2, 3)), text = "", minute = 0
   while minute < 30 * 24 * 60 {
     mishap = if rng.chance(0.05) { rng.choice(weather.Mishap.all) } else { none }
