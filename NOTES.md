@@ -18,6 +18,7 @@
 - The instrument starts with a bake. A bake ends once the mirror is at least 75 °C and the beam has been level for 5 seconds. The next is due four hours later.
 - A reading also needs the mirror to have stayed within 0.05 °C of its setpoint, and no colder than -60 °C, for 60 seconds.
 - A dew or frost point that moves by more than 6 °C an hour isn't steady, so that time is settling.
+- A reading also needs the air's temperature to have moved by at most 0.01 °C in each of the last 10 seconds, since the film lags behind the air's thermometer. Other time is settling.
 - A doubtful film is forced to freeze only if its dew point is below -1 °C. Any warmer, the ice couldn't be thinned again without melting.
 - A forced freeze counts as settling. It's given up after 60 seconds, as it is in air above about 24 °C, and isn't repeated for 30 minutes unless there's a bake.
 - The faults `no_thermometer`, `dark_beam` and `bake_failed` turn the cooler off, and end with a bake. That comes as soon as the sensor is back, and for the last two it's also tried every 10 minutes.

@@ -6,18 +6,26 @@ import ./firmware/status { Humidity }
 // The accuracy is 1% for the control loops, plus 0.05 Pa for dirt that gathers like film.
 fn allowed_error(pascals: F64) -> F64 { 0.01 * pascals + 0.05 }
 
-// The percent has the same accuracy, and is then rounded to a tenth.
-fn is_accurate(humidity: Humidity, pascals: F64, air_celsius: F64) -> Bool {
-  saturated = mirror.vapor_pascals(Conditions { air_celsius, humidity_percent: 100.0 })
+fn is_accurate_pressure(humidity: Humidity, pascals: F64) -> Bool {
   (F64(humidity.pressure) / 1e6 - pascals).abs() < allowed_error(pascals)
-    and (F64(humidity.per_mille) / 1000.0 - pascals / saturated).abs()
-      < allowed_error(pascals) / saturated + 0.0005
+}
+
+// The percent has the same accuracy, and is then rounded to a tenth.
+fn is_accurate_percent(humidity: Humidity, percent: F64, air_celsius: F64) -> Bool {
+  per_percent = pascals_per_percent(air_celsius)
+  (F64(humidity.per_mille) / 10.0 - percent).abs()
+    < allowed_error(percent * per_percent) / per_percent + 0.05
+}
+
+fn pascals_per_percent(air_celsius: F64) -> F64 {
+  mirror.vapor_pascals(Conditions { air_celsius, humidity_percent: 1.0 })
 }
 
 test "in dry air, the percent is held to the same accuracy as the pressure" {
   // At 0 degrees, 6.112 Pa is 1.0%.
   for per_mille in 9..=11 {
-    expect is_accurate(Humidity { pressure: 6_112_000, per_mille }, 6.112, 0.0) == (per_mille == 10)
+    humidity = Humidity { pressure: 6_112_000, per_mille }
+    expect is_accurate_percent(humidity, 1.0, 0.0) == (per_mille == 10)
   }
 }
 
@@ -33,19 +41,29 @@ fn nearest_passed_through(values: Deque<F64>, wanted: F64) -> F64 {
 }
 
 // Expects each label to match the real film, and each humidity the real air. A sudden change takes
-// a few seconds to show in the film, so `lag_seconds` says how old the air's vapor may be.
+// a few seconds to show in the film, so `lag_seconds` says how old the humidity may be.
 fn checked_run(text: Str, seed: u64 = 1, lag_seconds: Int = 0) -> Tally {
-  var recent = Deque<F64>()
+  var recent_pascals = Deque<F64>(), recent_percents = Deque<F64>()
   run(weather.parse(text), seed, (second, rig) => {
-    recent.push_back(mirror.vapor_pascals(second.conditions))
-    if recent.size > lag_seconds + 1 { _ = recent.pop_front() }
+    recent_pascals.push_back(mirror.vapor_pascals(second.conditions))
+    recent_percents.push_back(second.conditions.humidity_percent)
+    if recent_pascals.size > lag_seconds + 1 {
+      _ = recent_pascals.pop_front()
+      _ = recent_percents.pop_front()
+    }
 
     :measuring(reading) = second.output.status else return
     expect rig.film > 0.0
     if reading.label != :doubtful { expect rig.has_ice() == (reading.label == :frost) }
     if reading.humidity is some(humidity) {
-      pascals = nearest_passed_through(recent, F64(humidity.pressure) / 1e6)
-      expect is_accurate(humidity, pascals, second.conditions.air_celsius)
+      air = second.conditions.air_celsius
+      pascals = nearest_passed_through(recent_pascals, F64(humidity.pressure) / 1e6)
+      expect is_accurate_pressure(humidity, pascals)
+      expect is_accurate_percent(humidity, pascals / pascals_per_percent(air), air)
+
+      // Old vapor over new air could make a percent that the air never had.
+      percent = nearest_passed_through(recent_percents, F64(humidity.per_mille) / 10.0)
+      expect is_accurate_percent(humidity, percent, air)
     }
   })
 }
@@ -117,6 +135,28 @@ test "a dew point that moves over 6 degrees an hour is never steady" {
 test "when the air suddenly dries, the readings stop within seconds" {
   text = "0:00 0 0 0\n0:01 0 5 0\n0:03 0 5 0\n0:04 0 0 0\n0:05 0 0 0"
   expect checked_run(text, 0, lag_seconds: 5).frost > 0
+}
+
+test "air that jumps 40 degrees in a second isn't mixed with the vapor from before" {
+  // This once published 926%, though the humidity is 50% throughout.
+  text = "0:00 20 50 0\n0:05 20 50 0\n0:05:01 -20 50 0\n0:15 -20 50 0"
+  totals = checked_run(text)
+  expect totals.dew > 100 and totals.frost > 100
+}
+
+test "air that cools as it suddenly dries gives no percent that it never had" {
+  text = "0:00 0 0 0\n0:00:02 0 0 0\n1:37:02 1 2 0\n1:37:04 0 0 0\n1:37:05 0 0 0"
+  _ = checked_run(text, 0, lag_seconds: 10)
+}
+
+test "each reading is true as the air starts to warm or cool, at any rate" {
+  air = each(-50.0, -25.0, -5.0, 20.0)
+  degrees_a_second = each(0.002, 0.005, 0.01, 0.02, 0.05, 0.2) * each(-1.0, 1.0)
+  text = row(0, air, 100.0, 100)
+    + row(1500, air, 100.0, 100)
+    + row(1560, air + 60.0 * degrees_a_second, 100.0, 100)
+  totals = checked_run(text, lag_seconds: 10)
+  expect totals.dew + totals.frost > 0
 }
 
 test "a film that coasts past its target under a dead cooler gives no reading" {

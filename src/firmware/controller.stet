@@ -1,6 +1,7 @@
 // The firmware's state machine. It's stepped once a second, and knows only what its samples say.
 must not panic
 
+import ./air { Air, has_stayed_calm }
 import ./bake { Bake }
 import ./device { Drive, Light, Sample, Temperature }
 import ./observation { Observation, certain_film, dimmest_beam }
@@ -52,6 +53,7 @@ pub type Controller {
   pub readonly dry_beam: Light = 0,  // This is measured at the end of each bake.
   window: Window = Window(),
   evidence: Evidence = Evidence(),
+  air: Air = Air(),
   regulator: Regulator = Regulator(),
   thermostat: Thermostat = Thermostat(),
 }
@@ -61,12 +63,14 @@ pub data Output { drive: Drive, status: Status }
 
 pub spec fn Controller.past(self) -> [Observation?] { @window.past }
 
+pub spec fn Controller.past_air(self) -> [Temperature] { @air.past }
+
 pub spec fn Controller.cleaning_streak(self) -> Int {
   if @stage is :baking(_) { @in_stage } else { 0 }
 }
 
 pub fn Controller.new() -> Controller {
-  claim result.past() == [] and result.cleaning_streak() == 0
+  claim result.past() == [] and result.past_air() == [] and result.cleaning_streak() == 0
 
   Controller {}
 }
@@ -74,11 +78,15 @@ pub fn Controller.new() -> Controller {
 pub fn Controller.step(edit self, sample: Sample) -> Output {
   claim never allocates
   claim @past() == (old self).past() + [observation.from_sample(sample, old @dry_beam)]
+  claim @past_air() == (old self).past_air() + [sample.air]
 
   // A reading is published only after both film and temperature have stayed steady.
   claim if result.status is :measuring(reading) {
     has_stayed_steady(@past()) and sample.mirror == reading.mirror
   }
+
+  // No reading is published just after the air's temperature has jumped.
+  claim if result.status is :measuring(_) { has_stayed_calm(@past_air()) }
 
   // A doubtful film is never labeled dew or frost, and a certain one always is.
   claim if result.status is :measuring(reading) {
@@ -108,6 +116,7 @@ pub fn Controller.step(edit self, sample: Sample) -> Output {
   second = observation.from_sample(sample, @dry_beam)
   @window.observe(second)
   @evidence.observe(second)
+  @air.observe(sample.air)
   @regulator.observe(second, @evidence.label())
 
   @change_stage(sample, second)
@@ -224,5 +233,6 @@ fn Controller.regulating_status(self, seen: Observation, sample: Sample) -> Stat
   // In very dry air, the film changes so slowly that a stuck mirror looks steady without being in
   // balance.
   if @under_control < steadiness.required_seconds or not @window.is_steady() { return :settling }
+  if not @air.is_calm() { return :settling }
   :measuring(Reading(@evidence.label(), seen.mirror, sample.air))
 }
