@@ -43,7 +43,7 @@ fn nearest_passed_through(values: Deque<F64>, wanted: F64) -> F64 {
 // Expects each label to match the real film, and each humidity the real air. A sudden change takes
 // a few seconds to show in the film, so `lag_seconds` says how old the humidity may be.
 fn checked_run(text: Str, seed: u64 = 1, lag_seconds: Int = 0) -> Tally {
-  var recent_pascals = Deque<F64>(), recent_percents = Deque<F64>()
+  var recent_pascals = Deque<F64>(), recent_percents = Deque<F64>(), was_cleaning = false
   run(weather.parse(text), seed, (second, rig) => {
     recent_pascals.push_back(mirror.vapor_pascals(second.conditions))
     recent_percents.push_back(second.conditions.humidity_percent)
@@ -52,6 +52,12 @@ fn checked_run(text: Str, seed: u64 = 1, lag_seconds: Int = 0) -> Tally {
       _ = recent_percents.pop_front()
     }
 
+    // The dry beam is taken now, so the mirror has to be really dry and clean.
+    if was_cleaning and second.output.status is :settling {
+      expect rig.film == 0.0 and rig.dirt < 0.001
+    }
+
+    was_cleaning = second.output.status is :cleaning
     :measuring(reading) = second.output.status else return
     expect rig.film > 0.0
     if reading.label != :doubtful { expect rig.has_ice() == (reading.label == :frost) }

@@ -2,6 +2,7 @@
 must not panic
 
 import ./device { Light, Temperature }
+import ./journal { Entry, is_hot_and_level }
 import ./observation { dimmest_beam }
 
 pub const setpoint = 80_000
@@ -20,6 +21,17 @@ pub type Bake {
 }
 
 type Seconds = Int where 0 <= it <= plateau_seconds
+
+// The bake has yet to see a sample, or its plateau and its count are those of the latest seconds.
+pub spec fn Bake.agrees_with(self, journal: [Entry]) -> Bool {
+  start = journal.size - 1 - @seconds_level
+  if @plateau == 0 and @seconds_level == 0 { return true }
+  @seconds_level < plateau_seconds
+    and start >= 0
+    and journal[start].sample.beam == @plateau
+    and (every i in start..journal.size { journal[i].status is :cleaning })
+    and every i in start + 1..journal.size { is_hot_and_level(journal[i].sample, @plateau) }
+}
 
 pub fn Bake.new() -> Bake { Bake {} }
 

@@ -4,6 +4,7 @@ must not panic
 import ./air { Air, has_stayed_calm }
 import ./bake { Bake }
 import ./device { Drive, Light, Sample, Temperature }
+import ./journal { Entry, finishes_bake }
 import ./observation { Observation, certain_film, dimmest_beam }
 import ./phase { Evidence, is_surely_ice, is_surely_water }
 import ./regulator { Regulator, coldest_setpoint }
@@ -44,13 +45,24 @@ const long_ago = 86_400
 fn tick(timer: Timer) -> Timer { min(timer + 1, long_ago) }
 
 pub type Controller {
+  machine: Machine = Machine {},
+  pub readonly journal: ProofOnly<List<Entry>> = proof_only([]),
+}
+  claim if @machine.stage is :baking(so_far) {
+    so_far.agrees_with(@journal)
+  } else {
+    @journal.last() is some(latest) and latest.status is not :cleaning
+  }
+
+// This is apart from the journal because the two only agree between steps.
+type Machine {
   stage: Stage = :baking(Bake()),
   in_stage: Timer = 0,
   since_bake: Timer = 0,
   since_freeze: Timer = long_ago,
   out_of_control: Timer = 0,
   under_control: Timer = 0,
-  pub readonly dry_beam: Light = 0,  // This is measured at the end of each bake.
+  dry_beam: Light = 0,  // This is measured at the end of each bake.
   window: Window = Window(),
   evidence: Evidence = Evidence(),
   air: Air = Air(),
@@ -61,24 +73,32 @@ pub type Controller {
 
 pub data Output { drive: Drive, status: Status }
 
-pub spec fn Controller.past(self) -> [Observation?] { @window.past }
+pub spec fn Controller.past(self) -> [Observation?] { @machine.window.past }
 
-pub spec fn Controller.past_air(self) -> [Temperature] { @air.past }
+pub spec fn Controller.past_air(self) -> [Temperature] { @machine.air.past }
+
+pub spec fn Controller.dry_beam(self) -> Light { @machine.dry_beam }
 
 pub spec fn Controller.cleaning_streak(self) -> Int {
-  if @stage is :baking(_) { @in_stage } else { 0 }
+  if @machine.stage is :baking(_) { @machine.in_stage } else { 0 }
 }
 
 pub fn Controller.new() -> Controller {
-  claim result.past() == [] and result.past_air() == [] and result.cleaning_streak() == 0
+  claim result.journal == [] and result.past() == [] and result.past_air() == []
+  claim result.cleaning_streak() == 0
 
   Controller {}
 }
 
 pub fn Controller.step(edit self, sample: Sample) -> Output {
   claim never allocates
-  claim @past() == (old self).past() + [observation.from_sample(sample, old @dry_beam)]
+  claim @journal == old @journal + [Entry { sample, status: result.status }]
+  claim @past() == (old self).past() + [observation.from_sample(sample, (old self).dry_beam())]
   claim @past_air() == (old self).past_air() + [sample.air]
+
+  // The dry beam is taken from a hot mirror at the end of each bake, and at no other time.
+  claim @dry_beam()
+    == if finishes_bake(@journal, @journal.size - 1) { sample.beam } else { (old self).dry_beam() }
 
   // A reading is published only after both film and temperature have stayed steady.
   claim if result.status is :measuring(reading) {
@@ -113,6 +133,12 @@ pub fn Controller.step(edit self, sample: Sample) -> Output {
     result.drive == 0 and result.status is :fault(:no_thermometer)
   }
 
+  output = @machine.step(sample)
+  @journal = proof_only(@journal + [Entry { sample, status: output.status }])
+  output
+}
+
+fn Machine.step(edit self, sample: Sample) -> Output {
   second = observation.from_sample(sample, @dry_beam)
   @window.observe(second)
   @evidence.observe(second)
@@ -127,7 +153,7 @@ pub fn Controller.step(edit self, sample: Sample) -> Output {
   output
 }
 
-fn Controller.change_stage(edit self, sample: Sample, second: Observation?) {
+fn Machine.change_stage(edit self, sample: Sample, second: Observation?) {
   mirror = sample.mirror else return @enter(:resting(:no_thermometer))
   is_dark = sample.beam < dimmest_beam
   match @stage {
@@ -170,21 +196,21 @@ fn Controller.change_stage(edit self, sample: Sample, second: Observation?) {
 }
 
 // A film that balances below the freezing setpoint needs no forcing, which would only warm it.
-fn Controller.should_freeze(self, seen: Observation) -> Bool {
+fn Machine.should_freeze(self, seen: Observation) -> Bool {
   @evidence.label() == :doubtful
     and seen.film >= certain_film
     and @since_freeze >= refreeze_seconds
     and freezing_setpoint < @regulator.balance_point(:doubtful) < warmest_worth_freezing
 }
 
-fn Controller.enter(edit self, stage: Stage) {
+fn Machine.enter(edit self, stage: Stage) {
   @stage = stage
   @in_stage = 0
   @out_of_control = 0
   @under_control = 0
 }
 
-fn Controller.act(edit self, sample: Sample, second: Observation?) -> Output {
+fn Machine.act(edit self, sample: Sample, second: Observation?) -> Output {
   proved require @stage is :resting(_) or sample.mirror is not none
   proved require @stage is :resting(_) | :baking(_) or second is not none
 
@@ -206,7 +232,7 @@ fn Controller.act(edit self, sample: Sample, second: Observation?) -> Output {
   }
 }
 
-fn Controller.regulate(edit self, seen: Observation) -> Drive {
+fn Machine.regulate(edit self, seen: Observation) -> Drive {
   setpoint = @setpoint(seen)
   is_controlled =
     (setpoint - seen.mirror).abs() <= tracking_tolerance and seen.mirror >= lowest_reading
@@ -215,19 +241,19 @@ fn Controller.regulate(edit self, seen: Observation) -> Drive {
   @thermostat.drive_toward(setpoint, seen.mirror)
 }
 
-fn Controller.setpoint(self, seen: Observation) -> Temperature {
+fn Machine.setpoint(self, seen: Observation) -> Temperature {
   if seen.film < certain_film { return coldest_setpoint }  // Cool until mist forms.
   wanted = @regulator.setpoint(seen.film, @evidence.label())
   if wanted > ice_ceiling and @should_keep_ice() { ice_ceiling } else { wanted }
 }
 
 // In a thaw, the ice has to be let go.
-fn Controller.should_keep_ice(self) -> Bool {
+fn Machine.should_keep_ice(self) -> Bool {
   @evidence.label() == :frost
     and (@since_freeze < recovery_seconds or @regulator.balance_point(:frost) < ice_ceiling)
 }
 
-fn Controller.regulating_status(self, seen: Observation, sample: Sample) -> Status {
+fn Machine.regulating_status(self, seen: Observation, sample: Sample) -> Status {
   if @out_of_control > patience_seconds { return :fault(:out_of_reach) }
 
   // In very dry air, the film changes so slowly that a stuck mirror looks steady without being in

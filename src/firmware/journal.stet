@@ -1,0 +1,23 @@
+// All that went into the firmware and came out of it, and the terms that claims use for that. Only
+// proofs keep a journal. Its numbers are written out, so that they can't change with the code's.
+import ./device { Sample }
+import ./status { Status }
+
+// One second.
+pub data Entry { sample: Sample, status: Status }
+
+// Five seconds of cleaning gave way to settling at this second. For the last 5 seconds the mirror
+// was at least 75 degrees, and the beam stayed where it had been just before.
+pub spec fn finishes_bake(journal: [Entry], at: Int) -> Bool {
+  5 <= at < journal.size and journal[at].status is :settling and every i in at - 5..at {
+    journal[i].status is :cleaning
+      and is_hot_and_level(journal[i + 1].sample, journal[at - 5].sample.beam)
+  }
+}
+
+pub spec fn is_hot_and_level(sample: Sample, beam: Int) -> Bool {
+  sample.mirror is some(mirror)
+    and mirror >= 75_000
+    and sample.beam >= 10_000
+    and beam - 200 <= sample.beam <= beam + 200
+}
