@@ -4,7 +4,7 @@ must not panic
 import ./air { Air, has_stayed_calm }
 import ./bake { Bake }
 import ./device { Drive, Light, Sample, Temperature }
-import ./journal { Entry, finishes_bake }
+import ./journal { Entry, finishes_bake, is_undisturbed_since_bake }
 import ./observation { Observation, certain_film, dimmest_beam }
 import ./phase { Evidence, is_surely_ice, is_surely_water }
 import ./regulator { Regulator, coldest_setpoint }
@@ -52,6 +52,10 @@ pub type Controller {
     so_far.agrees_with(@journal)
   } else {
     @journal.last() is some(latest) and latest.status is not :cleaning
+  }
+  claim if @machine.since_bake < long_ago and @machine.stage is :regulating | :freezing {
+    is_undisturbed_since_bake(@journal, @journal.size - @machine.since_bake)
+      and @journal[@journal.size - @machine.since_bake].sample.beam == @machine.dry_beam
   }
 
 // This is apart from the journal because the two only agree between steps.
@@ -105,6 +109,14 @@ pub fn Controller.step(edit self, sample: Sample) -> Output {
     has_stayed_steady(@past()) and sample.mirror == reading.mirror
   }
 
+  // Dirt can't have faked the film: the dry beam is from a bake that finished under four hours ago,
+  // and no sensor has failed since.
+  claim if result.status is :measuring(_) {
+    any at in @journal.size - 4 * 3600..@journal.size {
+      is_undisturbed_since_bake(@journal, at) and @dry_beam() == @journal[at].sample.beam
+    }
+  }
+
   // No reading is published just after the air's temperature has jumped.
   claim if result.status is :measuring(_) { has_stayed_calm(@past_air()) }
 
@@ -127,6 +139,9 @@ pub fn Controller.step(edit self, sample: Sample) -> Output {
   claim @cleaning_streak()
     == if result.status is :cleaning { (old self).cleaning_streak() + 1 } else { 0 }
   claim @cleaning_streak() <= 90
+
+  // A sensor's fault, or a failed bake, turns the cooler off.
+  claim if result.status is :fault(fault) and fault != :out_of_reach { result.drive == 0 }
 
   // The mirror is never heated or cooled blind.
   claim if sample.mirror is none {

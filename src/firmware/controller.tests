@@ -48,3 +48,24 @@ test "10 minutes without mist is a fault, but the cooler keeps trying" {
   controller.stays(:settling, 599, too_dry)
   expect controller.step(too_dry) == Output { drive: -full_drive, status: :fault(:out_of_reach) }
 }
+
+test "a freeze that runs past four hours is followed by a bake, and not by a reading" {
+  supercooled = Sample { ..misted, mirror: -10_000 }
+  var controller = freshly_baked()
+  for _ in 0..4 * 3600 - 30 { _ = controller.step(misted) }
+
+  // The freeze starts within a few seconds, and is given up after 60.
+  var statuses = List<Status>()
+  for _ in 0..100 { statuses.push(controller.step(supercooled).status) }
+  expect statuses[..60].all(status => status == :settling)
+  statuses.dedup()
+  expect statuses == [:settling, :cleaning]
+}
+
+test "a fault out of reach doesn't put off the next bake" {
+  too_dry = Sample { ..hot_and_dry, mirror: -45_000 }
+  var controller = freshly_baked()
+  controller.stays(:settling, 599, too_dry)
+  controller.stays(:fault(:out_of_reach), 4 * 3600 - 600, too_dry)
+  controller.stays(:cleaning, 1, too_dry)
+}

@@ -21,3 +21,14 @@ pub spec fn is_hot_and_level(sample: Sample, beam: Int) -> Bool {
     and sample.beam >= 10_000
     and beam - 200 <= sample.beam <= beam + 200
 }
+
+// This bake finished, and ever since, both sensors have worked and no other bake has begun.
+pub spec fn is_undisturbed_since_bake(journal: [Entry], at: Int) -> Bool {
+  finishes_bake(journal, at) and every i in at..journal.size { is_undisturbed(journal[i]) }
+}
+
+spec fn is_undisturbed(entry: Entry) -> Bool {
+  entry.sample.mirror is not none
+    and entry.sample.beam >= 10_000
+    and entry.status is :measuring(_) | :settling | :fault(:out_of_reach)
+}
