@@ -110,9 +110,9 @@ pub fn Controller.step(edit self, sample: Sample) -> Output {
   }
 
   // Dirt can't have faked the film: the dry beam is from a bake that finished under four hours ago,
-  // and no sensor has failed since.
+  // and no sensor has failed since. All 60 steady seconds came after it.
   claim if result.status is :measuring(_) {
-    any at in @journal.size - 4 * 3600..@journal.size {
+    any at in @journal.size - 4 * 3600..@journal.size - 60 {
       is_undisturbed_since_bake(@journal, at) and @dry_beam() == @journal[at].sample.beam
     }
   }
@@ -274,6 +274,9 @@ fn Machine.regulating_status(self, seen: Observation, sample: Sample) -> Status 
   // In very dry air, the film changes so slowly that a stuck mirror looks steady without being in
   // balance.
   if @under_control < steadiness.required_seconds or not @window.is_steady() { return :settling }
+
+  // The second that ended the bake was measured against the old dry beam, so it can't count.
+  if @since_bake < steadiness.required_seconds { return :settling }
   if not @air.is_calm() { return :settling }
   :measuring(Reading(@evidence.label(), seen.mirror, sample.air))
 }

@@ -69,3 +69,16 @@ test "a fault out of reach doesn't put off the next bake" {
   controller.stays(:fault(:out_of_reach), 4 * 3600 - 600, too_dry)
   controller.stays(:cleaning, 1, too_dry)
 }
+
+test "the second that ends a bake doesn't count as steady, whatever the old dry beam made of it" {
+  // Against the old dry beam, this bare mirror looks like a film on target.
+  bare = Sample { ..hot_and_dry, beam: 600_000 }
+  var controller = freshly_baked()
+  controller.stays(:fault(:no_thermometer), 1, Sample { ..bare, mirror: none })
+  controller.stays(:cleaning, 6, bare)
+  controller.stays(:settling, 1, bare)
+
+  filmed = Sample { ..bare, beam: 400_000 }
+  controller.stays(:settling, 59, filmed)
+  expect controller.step(filmed).status is :measuring(_)
+}
