@@ -8,7 +8,7 @@ import ./journal { Entry, finishes_bake, is_undisturbed_since_bake }
 import ./observation { Observation, certain_film, dimmest_beam }
 import ./phase { Evidence, is_surely_ice, is_surely_water }
 import ./regulator { Regulator, coldest_setpoint }
-import ./status { Fault, Reading, Status }
+import ./status { Fault, Reading, Status, has_right_humidity }
 import ./steadiness { Window, has_stayed_steady }
 import ./thermostat { Thermostat }
 
@@ -134,6 +134,14 @@ pub fn Controller.step(edit self, sample: Sample) -> Output {
       :doubtful => reading.humidity is none
     }
   }
+
+  // The humidity follows from the label and from this second's two thermometers.
+  claim if result.status is :measuring(reading) {
+    sample.mirror == reading.mirror and has_right_humidity(reading, sample.air)
+  }
+
+  // Nothing is published from air so dry that dirt could spoil the balance.
+  claim if result.status is :measuring(reading) { reading.mirror >= -60_000 }
 
   // Cleaning never goes on for more than 90 seconds in a row.
   claim @cleaning_streak()

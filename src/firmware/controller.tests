@@ -82,3 +82,15 @@ test "the second that ends a bake doesn't count as steady, whatever the old dry 
   controller.stays(:settling, 59, filmed)
   expect controller.step(filmed).status is :measuring(_)
 }
+
+test "a reading follows the air's temperature each second, and waits 10 seconds after a jump" {
+  var controller = freshly_baked()
+  for _ in 0..200 { _ = controller.step(misted) }
+  for air in 20_000..=21_000 by 10 {
+    controller.stays(:measuring(Reading(:dew, 10_000, air)), 1, Sample { ..misted, air })
+  }
+
+  warmer = Sample { ..misted, air: 21_011 }
+  controller.stays(:settling, 10, warmer)
+  controller.stays(:measuring(Reading(:dew, 10_000, 21_011)), 1, warmer)
+}

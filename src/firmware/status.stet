@@ -17,8 +17,24 @@ pub data Humidity {
   per_mille: Int,  // This is relative to saturation over water, at the air's temperature.
 }
 
+// Dew goes by the water curve and frost by the ice curve. The percent is that pressure over the
+// water curve's for the air, to the nearest tenth.
+pub spec fn has_right_humidity(reading: Reading, air: Temperature) -> Bool {
+  humidity = reading.humidity else return reading.label == :doubtful
+  is_on_its_curve = match reading.label {
+    :dew => humidity.pressure == vapor.over_water(reading.mirror)
+    :frost => humidity.pressure == vapor.over_ice(reading.mirror)
+    :doubtful => false
+  }
+
+  saturated = vapor.over_water(air)
+  is_on_its_curve
+    and -saturated <= 2 * (humidity.per_mille * saturated - 1000 * humidity.pressure) <= saturated
+}
+
 pub fn Reading.new(label: Label, mirror: Temperature, air: Temperature) -> Reading {
   claim result.label == label and result.mirror == mirror
+  claim has_right_humidity(result, air)
 
   // Water and ice give different answers, so a doubtful film gives none.
   claim (result.humidity is none) == (label == :doubtful)

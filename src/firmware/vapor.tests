@@ -24,6 +24,14 @@ test "at every temperature, fixed point follows the formula and can be inverted"
   }
 }
 
+test "warmer air never holds less, and below freezing ice always holds less than water" {
+  for temperature in -100_000..100_000 {
+    expect over_water(temperature) <= over_water(temperature + 1)
+    expect over_ice(temperature) <= over_ice(temperature + 1)
+    if temperature < 0 { expect over_ice(temperature) < over_water(temperature) }
+  }
+}
+
 test "a pressure off the scale gives the nearer end" {
   expect dew_point(-5) == -100_000 and frost_point(Int.max_value()) == 100_000
 }
