@@ -1,6 +1,7 @@
 // Wires the firmware to the simulated mirror, and runs them through a weather history.
 import ./firmware/controller { Controller, Output }
 import ./firmware/device { Sample }
+import ./firmware/status { Status }
 import ./mirror { Mirror }
 import ./tally { Tally }
 import ./weather { Conditions, History, Time }
@@ -13,23 +14,50 @@ pub fn run<E>(history: History, seed: u64, visit: fn(Second, Mirror) fails E) ->
   // No second is lost, and none is counted twice.
   claim if succeeds { result.seconds() == history.seconds() }
 
+  // The firmware is stepped once a second, and each count is how often it gave that status.
+  claim if succeeds {
+    published().size == history.seconds() and result.is_count_of(published())
+  }
+
+  // The visitor is shown each of those seconds once, at its own time, as the firmware gave it.
+  claim if succeeds { show.calls.size == history.seconds() }
+  claim before show(second, _, _) {
+    last Controller.step(_, sample) returned output
+      and second.sample == sample
+      and second.output == output
+      and Controller.step.calls.size == show.calls.size + 1
+      and second.time == history.rows[0].time + show.calls.size
+  }
+
   rows = history.rows
   var rig = Mirror(rows[0].conditions.air_celsius, seed), firmware = Controller(), totals = Tally()
   for next in 1..rows.size {
     invariant totals.seconds() == rows[next - 1].time - rows[0].time
+    invariant published().size == totals.seconds() and show.calls.size == totals.seconds()
+    invariant totals.is_count_of(published())
 
     (from, to) = (rows[next - 1], rows[next])
     for time in from.time..to.time {
       invariant totals.seconds() == time - rows[0].time
+      invariant published().size == totals.seconds() and show.calls.size == totals.seconds()
+      invariant totals.is_count_of(published())
 
       conditions = weather.between(from, to, time)
       sample = rig.sample(conditions)
       output = firmware.step(sample)
       totals.count(output.status)
-      visit(Second { time, conditions, sample, output }, rig)
+      show(Second { time, conditions, sample, output }, rig, visit)
       rig.advance(output.drive, conditions)
     }
   }
 
   totals
+}
+
+// A claim can't name a callback's calls, so they all go through this.
+fn show<E>(second: Second, rig: Mirror, visit: fn(Second, Mirror) fails E) { visit(second, rig) }
+
+// What the firmware has said so far. Each step returns, so each call has a result.
+spec fn published() -> [Status] {
+  Controller.step.calls.map(call => call.result?.status else :settling)
 }

@@ -1,4 +1,5 @@
 // Counts where the seconds went.
+import ./firmware/phase { Label }
 import ./firmware/status { Reading, Status }
 
 pub type Tally {
@@ -28,6 +29,11 @@ pub fn Tally.count(edit self, second: Status) {
   claim @cleaning == old @cleaning + one_if(second is :cleaning)
   claim @fault == old @fault + one_if(second is :fault(_))
 
+  // A reading goes to its own label.
+  claim @dew == old @dew + one_if(has_label(second, :dew))
+  claim @frost == old @frost + one_if(has_label(second, :frost))
+  claim @doubtful == old @doubtful + one_if(has_label(second, :doubtful))
+
   match second {
     :measuring(reading) => match reading.label {
       :dew => @dew += 1
@@ -43,6 +49,21 @@ pub fn Tally.count(edit self, second: Status) {
   @current_gap = if is_in_gap { @current_gap + 1 } else { 0 }
   if @current_gap == 1 { @gaps += 1 }
   @longest_gap = max(@longest_gap, @current_gap)
+}
+
+// Each count is the number of these seconds that were in its state, or had its label.
+pub spec fn Tally.is_count_of(self, seconds: [Status]) -> Bool {
+  @measuring() == seconds.count(second => second is :measuring(_))
+    and @settling == seconds.count(second => second is :settling)
+    and @cleaning == seconds.count(second => second is :cleaning)
+    and @fault == seconds.count(second => second is :fault(_))
+    and @dew == seconds.count(second => has_label(second, :dew))
+    and @frost == seconds.count(second => has_label(second, :frost))
+    and @doubtful == seconds.count(second => has_label(second, :doubtful))
+}
+
+spec fn has_label(second: Status, label: Label) -> Bool {
+  second is :measuring(reading) and reading.label == label
 }
 
 spec fn one_if(condition: Bool) -> Int {
