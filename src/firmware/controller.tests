@@ -3,11 +3,18 @@ import ./device { full_drive }
 
 const hot_and_dry = Sample { mirror: 80_000, air: 20_000, beam: 900_000 }
 const misted = Sample { mirror: 10_000, air: 20_000, beam: 600_000 }
+const supercooled = Sample { ..misted, mirror: -10_000 }
 const dark = Sample { ..misted, beam: 0 }
 
 // Repeats a sample, and expects the same status each time.
 fn Controller.stays(edit self, status: Status, seconds: Int, sample: Sample) {
   for _ in 0..seconds { expect @step(sample).status == status }
+}
+
+// Returns the last status.
+fn Controller.after(edit self, seconds: Int, sample: Sample) -> Status {
+  for _ in 1..seconds { _ = @step(sample) }
+  @step(sample).status
 }
 
 fn freshly_baked() -> Controller {
@@ -50,9 +57,8 @@ test "10 minutes without mist is a fault, but the cooler keeps trying" {
 }
 
 test "a freeze that runs past four hours is followed by a bake, and not by a reading" {
-  supercooled = Sample { ..misted, mirror: -10_000 }
   var controller = freshly_baked()
-  for _ in 0..4 * 3600 - 30 { _ = controller.step(misted) }
+  _ = controller.after(4 * 3600 - 30, misted)
 
   // The freeze starts within a few seconds, and is given up after 60.
   var statuses = List<Status>()
@@ -85,7 +91,7 @@ test "the second that ends a bake doesn't count as steady, whatever the old dry 
 
 test "a reading follows the air's temperature each second, and waits 10 seconds after a jump" {
   var controller = freshly_baked()
-  for _ in 0..200 { _ = controller.step(misted) }
+  _ = controller.after(200, misted)
   for air in 20_000..=21_000 by 10 {
     controller.stays(:measuring(Reading(:dew, 10_000, air)), 1, Sample { ..misted, air })
   }
@@ -93,4 +99,66 @@ test "a reading follows the air's temperature each second, and waits 10 seconds 
   warmer = Sample { ..misted, air: 21_011 }
   controller.stays(:settling, 10, warmer)
   controller.stays(:measuring(Reading(:dew, 10_000, 21_011)), 1, warmer)
+}
+
+test "a steady film isn't read until the mirror has been near its setpoint for 60 seconds" {
+  // These films are 1.9% and 1.7% too thick, so they ask for 0.053 and 0.047 degrees more.
+  off_setpoint = Sample { ..misted, mirror: -500, beam: 596_224 }
+  near_setpoint = Sample { ..off_setpoint, beam: 596_619 }
+  var controller = freshly_baked()
+  controller.stays(:settling, 300, off_setpoint)
+  controller.stays(:settling, 59, near_setpoint)
+  expect controller.step(near_setpoint).status is :measuring(_)
+}
+
+test "the coldest reading is -60 degrees, and any colder is a fault" {
+  var controller = freshly_baked()
+  expect controller.after(1000, Sample { ..misted, mirror: -60_000 })
+    == :measuring(Reading(:frost, -60_000, 20_000))
+  controller.stays(:settling, 600, Sample { ..misted, mirror: -60_001 })
+  controller.stays(:fault(:out_of_reach), 1, Sample { ..misted, mirror: -60_001 })
+}
+
+// The seconds, counted from now, that go to forcing a freeze.
+fn Controller.seconds_freezing(edit self, seconds: Int, sample: Sample) -> List<Int> {
+  var found = List<Int>()
+  for second in 0..seconds {
+    output = @step(sample)
+    if @machine.stage is :freezing {
+      expect output == Output { drive: -full_drive, status: :settling }
+      found.push(second)
+    }
+  }
+
+  found
+}
+
+test "a doubtful film is forced to freeze only below -1 degree" {
+  mirror = each(-950, -1050)
+  var controller = freshly_baked()
+  controller.stays(:settling, 1, Sample { ..hot_and_dry, mirror })
+  expect controller.seconds_freezing(300, Sample { ..misted, mirror }).is_empty()
+    == (mirror > -1000)
+}
+
+test "a freeze is given up after 60 seconds, and tried again 30 minutes later" {
+  var controller = freshly_baked()
+  freezing = controller.seconds_freezing(3000, supercooled)
+  expect freezing.size == 120 and freezing[59] == freezing[0] + 59
+  expect freezing[60] == freezing[0] + 60 + 1800
+}
+
+test "a bake ends the wait for another freeze" {
+  var controller = freshly_baked()
+  expect controller.seconds_freezing(300, supercooled).size == 60
+  controller.stays(:fault(:dark_beam), 1, dark)
+  controller.stays(:cleaning, 6, hot_and_dry)
+  controller.stays(:settling, 1, hot_and_dry)
+  expect controller.seconds_freezing(300, supercooled).size == 60
+}
+
+test "a dark beam ends a freeze at once" {
+  var controller = freshly_baked()
+  expect controller.seconds_freezing(60, supercooled).last() == 59
+  expect controller.step(dark) == Output { drive: 0, status: :fault(:dark_beam) }
 }
