@@ -23,6 +23,11 @@ test "bad weather exits with 1, and a missing file with 2, before any output" wi
       stderr: "hygrometer: line 3: the time must be later than the row before\n",
     }
 
+    expect run_command("", input: "0:00 10 70 0") == CommandResult {
+      exit_code: 1,
+      stderr: "hygrometer: a history needs at least two rows, for its start and its end\n",
+    }
+
     expect run_command("x")
       == CommandResult { exit_code: 2, stderr: "hygrometer: \"x\": no such file or folder\n" }
   })
@@ -73,6 +78,16 @@ test "a trace has a line for each second, and the seed changes only the noise" w
     expect run_command("mild --trace --seed 1").stdout == traced
     expect run_command("mild --trace --seed 2").stdout != traced
     expect run_command("mild --seed 2").stdout.contains(" 70.0%")
+  })
+}
+
+test "readings are printed once a minute, unless another interval is given" with scenarios {
+  with_tool(() => {
+    (option, interval) = each(("", 60), ("--every 45", 45))
+    lines = run_command("mild {option}").stdout.lines().filter(line => line.ends_with("%"))
+    times = lines.map(line => seconds_of(line.words().list()[0]))
+    expect times.size >= 3
+    for index, time in times { expect time == times[0] + index * interval }
   })
 }
 
