@@ -2,6 +2,7 @@
 
 ## Open questions
 - SPEC.md gives no "required time" and doesn't say what steady is. Here it's 60 seconds, with the film within 2% of its target and the mirror within a span of 0.1 °C.
+- Does the air's temperature have to be steady too? SPEC.md doesn't say, but the film lags behind the air's thermometer, so a jump would give a percent that the air never had. Here a reading waits until the air has moved by at most 0.01 °C in each of the last 10 seconds, and that time is settling.
 - May a steady film whose state can't be settled be published at all? Here it is, labeled `doubtful`, with the mirror's temperature and no humidity.
 - How short is a short cleaning gap? Here a bake takes at most 90 seconds, and settling after it usually takes two or three minutes more.
 - How dirty may the weather be? One beam can't tell dirt from film, so dirt is limited to 100% a day, which can't pass for a film between two bakes. A higher limit would need more frequent bakes.
@@ -13,12 +14,13 @@
 4. Cleaning never goes on for more than 90 seconds in a row.
 5. The mirror is never heated or cooled while its thermometer is out.
 6. A published humidity is the air's real humidity, to within the instrument's accuracy.
+7. The dry beam is only taken from a hot mirror with a level beam, at the end of a bake.
+8. A reading comes within four hours of a finished bake, with no sensor's fault in between.
 
 ## Other rules
 - The instrument starts with a bake. A bake ends once the mirror is at least 75 °C and the beam has been level for 5 seconds. The next is due four hours later.
 - A reading also needs the mirror to have stayed within 0.05 °C of its setpoint, and no colder than -60 °C, for 60 seconds.
 - A dew or frost point that moves by more than 6 °C an hour isn't steady, so that time is settling.
-- A reading also needs the air's temperature to have moved by at most 0.01 °C in each of the last 10 seconds, since the film lags behind the air's thermometer. Other time is settling.
 - A doubtful film is forced to freeze only if its dew point is below -1 °C. Any warmer, the ice couldn't be thinned again without melting.
 - A forced freeze counts as settling. It's given up after 60 seconds, as it is in air above about 24 °C, and isn't repeated for 30 minutes unless there's a bake.
 - The faults `no_thermometer`, `dark_beam` and `bake_failed` turn the cooler off, and end with a bake. That comes as soon as the sensor is back, and for the last two it's also tried every 10 minutes.

@@ -40,14 +40,25 @@ src/firmware is the instrument, starting from controller.stet. It runs in fixed 
 
 ## What's proved
 For any signals at all from the sensors:
-- A reading is published only if, for the last 60 seconds, the film was within 2% of its target and the mirror stayed within a span of 0.1 °C.
+- A reading is published only if, for the last 60 seconds, the film was within 2% of its target and the mirror stayed within a span of 0.1 °C. The mirror is then no colder than -60 °C, and the air has moved by at most 0.01 °C in each of the last 10 seconds.
+- The film is measured against the dry beam, which is taken at the end of each finished bake and at no other time. The mirror has then been at least 75 °C, with a level beam, for 5 seconds.
+- A reading comes at least a minute and less than four hours after a finished bake, and uses that bake's dry beam. Since that bake, the mirror's thermometer has worked, the beam has never been dark, and no other bake has begun.
 - It's labeled dew just when the film has been above 0.1 °C for 30 seconds. It's labeled frost just when the film spent 3 seconds below -40 °C, and has been in sight and below -0.1 °C ever since. Any other is labeled doubtful, and has no humidity.
-- Each second is counted as exactly one of measuring, settling, cleaning or fault, and the counts add up to the history's length.
+- Its vapor pressure is the water table's for dew and the ice table's for frost, at that second's mirror temperature. Its percent is that pressure over the water table's for that second's air, to the nearest tenth.
 - Cleaning never goes on for more than 90 seconds in a row.
-- The cooler is off whenever the mirror's thermometer is out.
+- The firmware turns the cooler off whenever the mirror's thermometer is out, and in every fault but `out_of_reach`.
 - The firmware never overflows, panics or allocates.
+
+For any run that reaches the end of its history:
+- The firmware is stepped once for each second. The counts of measuring, settling, cleaning and fault are the numbers of seconds for which it gave those states, and add up to the history's length. The counts of dew, frost and doubtful are those of its labels.
+- The code that prints is handed each of those seconds once, in order, with its own time and just what the firmware gave.
+
+The proofs stop at the firmware's samples and at those counts. They don't cover what's really on the mirror, what's in the vapor tables, or the printed text.
 
 ## What's only tested
 - That readings come at all. In a 180-day winter, which takes under 3 seconds to run, the instrument measures over 98% of the time. The gap from the start of a bake to the next reading is usually about 3 minutes there, and always under 10.
-- That labels match the simulated film, and that the vapor pressure is within 1% plus 0.05 Pa of the air's. After a sudden change, it may be up to 10 seconds out of date.
-- Reading the weather, the simulation, the vapor tables and the printing.
+- That the simulated mirror is really dry and clean when a bake finishes, and that four hours of the worst dirt can't pass for a film.
+- That labels match the simulated film, and that the vapor pressure is within 1% plus 0.05 Pa of the air's. The percent has the same accuracy before it's rounded. After a sudden change, either may be up to 10 seconds out of date. The tests' weather has rows as close as a second apart.
+- That the vapor tables follow the Magnus formulas, which is tried at every temperature that the thermometers can give.
+- That a reading waits for the mirror to follow its setpoint, when a freeze is forced, and when a fault starts or is retried.
+- Reading the weather, the simulation, the count and length of cleaning gaps, and the printing.
