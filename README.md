@@ -51,7 +51,7 @@ For any signals at all from the sensors:
 
 For any run that reaches the end of its history:
 - The firmware is stepped once for each second. The counts of measuring, settling, cleaning and fault are the numbers of seconds for which it gave those states, and add up to the history's length. The counts of dew, frost and doubtful are those of its labels.
-- The code that prints is handed each of those seconds once, in order, with its own time and just what the firmware gave.
+- Each of those seconds reaches `station.show` once, in order, with its own time and just what the firmware gave. The way from there to the printed line is only tested.
 
 The proofs stop at the firmware's samples and at those counts. They don't cover what's really on the mirror, what's in the vapor tables, or the printed text.
 
