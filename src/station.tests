@@ -259,3 +259,26 @@ test "each reading is true through a dirty month of weather that wanders around 
   totals = checked_run(text, rng.next(), lag_seconds: 10)
   expect min(totals.dew, min(totals.frost, totals.doubtful)) > totals.seconds() / 10
 }
+
+// The longest time with no reading, counting only the seconds from `start` on.
+fn longest_silence(text: Str, start: Int, seed: u64 = 1) -> Int {
+  var silence = 0, longest = 0
+  _ = run(weather.parse(text), seed, (second, _) => {
+    is_silent = second.time >= start and second.output.status is not :measuring(_)
+    silence = if is_silent { silence + 1 } else { 0 }
+    longest = max(longest, silence)
+  })
+
+  longest
+}
+
+test "ice that can hardly be thinned without melting doesn't hold up the readings for hours" {
+  // The frost point rises to -0.32 degrees just after a forced freeze.
+  text = "0:00 0 90 5\n0:01 0 90 5\n0:02 0 97.4 5\n4:00 0 97.4 5"
+  expect longest_silence(text, 0) < 35 * 60
+}
+
+test "nor does the ice that grew under a dead cooler, in air too dry to take it back" {
+  text = "0:00 -45 100 5\n0:10 -45 100 5 cooler_dead\n2:00 -45 100 5\n2:30 -50 60 5\n4:00 -50 60 5"
+  expect longest_silence(text, 2 * 3600) < 35 * 60
+}
