@@ -282,3 +282,36 @@ test "nor does the ice that grew under a dead cooler, in air too dry to take it 
   text = "0:00 -45 100 5\n0:10 -45 100 5 cooler_dead\n2:00 -45 100 5\n2:30 -50 60 5\n4:00 -50 60 5"
   expect longest_silence(text, 2 * 3600) < 35 * 60
 }
+
+// Air that the instrument can measure. It's often humid, which thickens a film, and its dew point
+// is often very low or just below zero, where a film is slowest to thin.
+fn measurable_air(edit rng: random.Rng) -> (F64, F64) {
+  dew_point = match rng.below(4) {
+    0 => -58.0 + 15.0 * rng.float()
+    1 => -0.45 + 0.15 * rng.float()
+    2 => -10.0 * rng.float()
+    else => -58.0 + 80.0 * rng.float()
+  }
+
+  air = dew_point + 25.0 * rng.float().powi(3)
+  (air, 100.0 * pascals_per_percent(dew_point) / pascals_per_percent(air))
+}
+
+test "whatever came before, an hour of still weather and sound hardware gives a reading" {
+  set_time_limit(120s)
+  var rng = random.new(1)
+  for _ in 0..500 {
+    var text = "", time = 0
+    dirt = rng.between(0, 100)
+    for _ in 0..3 {
+      (air, humidity) = measurable_air(edit rng)
+      mishap = if rng.chance(0.3) { rng.choice(weather.Mishap.all) } else { none }
+      text += row(time, air, humidity, dirt, mishap)
+      time += rng.between(1, rng.choice([10, 100, 3600]) else panic("there are three"))
+    }
+
+    (air, humidity) = measurable_air(edit rng)
+    text += row(time, air, humidity, dirt) + row(time + 2 * 3600, air, humidity, dirt)
+    expect longest_silence(text, time, rng.next()) < 3600
+  }
+}
