@@ -1,6 +1,6 @@
 # Chilled mirror hygrometer
 
-Cools a simulated mirror until mist dims a reflected beam, and holds that film steady to measure the air's humidity. Below freezing the film may be water or ice, which give different answers, so the instrument plunges below -40 °C to be sure that it's ice. Every four hours it bakes off the dirt.
+Cools a simulated mirror until mist dims a reflected beam, and holds that film steady to measure the air's humidity. Below freezing the film may be water or ice, which give different answers, so the instrument plunges below -40 °C to be sure that it's ice. Every four hours it bakes off the dirt, or sooner if the film has grown too thick to thin.
 
     stet build -o tmp/hygrometer
     tmp/hygrometer examples/cold-snap.txt --every 7200

@@ -283,6 +283,12 @@ test "nor does the ice that grew under a dead cooler, in air too dry to take it 
   expect longest_silence(text, 2 * 3600) < 35 * 60
 }
 
+test "the thickest ice that a freeze can leave is given time to thin" {
+  // The air is as warm, and the dew point as near zero, as a freeze allows.
+  totals = checked_run("0:00 24.4 18.633 0\n1:00 24.4 18.633 0")
+  expect totals.gaps == 1 and 1200 < totals.longest_gap < 1500 and totals.frost > 2100
+}
+
 // Air that the instrument can measure. It's often humid, which thickens a film, and its dew point
 // is often very low or just below zero, where a film is slowest to thin.
 fn measurable_air(edit rng: random.Rng) -> (F64, F64) {

@@ -5,7 +5,7 @@ import ./air { Air, has_stayed_calm }
 import ./bake { Bake }
 import ./device { Drive, Light, Sample, Temperature }
 import ./journal { Entry, finishes_bake, is_undisturbed_since_bake }
-import ./observation { Observation, certain_film, dimmest_beam }
+import ./observation { Observation, certain_film, dimmest_beam, target_film }
 import ./phase { Evidence, is_surely_ice, is_surely_water }
 import ./regulator { Regulator, coldest_setpoint }
 import ./status { Fault, Reading, Status, has_right_humidity }
@@ -35,6 +35,10 @@ const ice_ceiling = -300
 
 // After a freeze, the regulator's estimate takes this long to recover from the plunge.
 const recovery_seconds = 60
+
+// A film that stays too thick for this long is baked off. It has to be longer than the 21 minutes
+// that a freeze's ice can take to thin in still weather, or baking and freezing would never end.
+const longest_thinning_seconds = 1800
 
 type Stage = baking(Bake) | regulating | freezing | resting(Fault)
 
@@ -66,6 +70,7 @@ type Machine {
   since_freeze: Timer = long_ago,
   out_of_control: Timer = 0,
   under_control: Timer = 0,
+  too_thick: Timer = 0,
   dry_beam: Light = 0,  // This is measured at the end of each bake.
   window: Window = Window(),
   evidence: Evidence = Evidence(),
@@ -196,7 +201,7 @@ fn Machine.change_stage(edit self, sample: Sample, second: Observation?) {
     :regulating => {
       if is_dark {
         @enter(:resting(:dark_beam))
-      } else if @since_bake >= bake.interval_seconds {
+      } else if @since_bake >= bake.interval_seconds or @is_overgrown() {
         @enter(:baking(Bake()))
       } else if second is some(seen) and @should_freeze(seen) {
         @enter(:freezing)
@@ -218,6 +223,14 @@ fn Machine.change_stage(edit self, sample: Sample, second: Observation?) {
   }
 }
 
+// Ice hardly thins in very dry air, or with its frost point just under the ceiling. But if the
+// cooler is at fault, a bake would only fail.
+fn Machine.is_overgrown(self) -> Bool {
+  @too_thick >= longest_thinning_seconds and not @is_out_of_reach()
+}
+
+fn Machine.is_out_of_reach(self) -> Bool { @out_of_control > patience_seconds }
+
 // A film that balances below the freezing setpoint needs no forcing, which would only warm it.
 fn Machine.should_freeze(self, seen: Observation) -> Bool {
   @evidence.label() == :doubtful
@@ -231,6 +244,7 @@ fn Machine.enter(edit self, stage: Stage) {
   @in_stage = 0
   @out_of_control = 0
   @under_control = 0
+  @too_thick = 0
 }
 
 fn Machine.act(edit self, sample: Sample, second: Observation?) -> Output {
@@ -261,6 +275,8 @@ fn Machine.regulate(edit self, seen: Observation) -> Drive {
     (setpoint - seen.mirror).abs() <= tracking_tolerance and seen.mirror >= lowest_reading
   @under_control = if is_controlled { tick(@under_control) } else { 0 }
   @out_of_control = if is_controlled { 0 } else { tick(@out_of_control) }
+  is_too_thick = seen.film > target_film + steadiness.film_tolerance
+  @too_thick = if is_too_thick { tick(@too_thick) } else { 0 }
   @thermostat.drive_toward(setpoint, seen.mirror)
 }
 
@@ -277,7 +293,7 @@ fn Machine.should_keep_ice(self) -> Bool {
 }
 
 fn Machine.regulating_status(self, seen: Observation, sample: Sample) -> Status {
-  if @out_of_control > patience_seconds { return :fault(:out_of_reach) }
+  if @is_out_of_reach() { return :fault(:out_of_reach) }
 
   // In very dry air, the film changes so slowly that a stuck mirror looks steady without being in
   // balance.

@@ -76,6 +76,22 @@ test "a fault out of reach doesn't put off the next bake" {
   controller.stays(:cleaning, 1, too_dry)
 }
 
+test "a film that stays too thick for 30 minutes in a row is baked off" {
+  too_thick = Sample { ..misted, beam: 595_000 }
+  var controller = freshly_baked()
+  controller.stays(:settling, 1000, too_thick)
+  controller.stays(:settling, 1, misted)
+  controller.stays(:settling, 1800, too_thick)
+  controller.stays(:cleaning, 1, too_thick)
+}
+
+test "a thick film isn't baked off while the mirror is out of reach" {
+  stuck = Sample { ..misted, beam: 300_000 }
+  var controller = freshly_baked()
+  expect controller.after(600, stuck) == :fault(:out_of_reach)
+  controller.stays(:fault(:out_of_reach), 3 * 3600, stuck)
+}
+
 test "the second that ends a bake doesn't count as steady, whatever the old dry beam made of it" {
   // Against the old dry beam, this bare mirror looks like a film on target.
   bare = Sample { ..hot_and_dry, beam: 600_000 }

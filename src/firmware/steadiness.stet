@@ -4,7 +4,7 @@ must not panic
 import ./observation { Observation, Past, target_film }
 
 pub const required_seconds = 60
-const film_tolerance = target_film / 50
+pub const film_tolerance = target_film / 50
 const temperature_span = 100
 
 // In each of the last 60 seconds the film was within 2% of its target, and no two of their
