@@ -321,3 +321,8 @@ test "whatever came before, an hour of still weather and sound hardware gives a 
     expect longest_silence(text, time, rng.next()) < 3600
   }
 }
+
+test "a beam that comes back in a bake's last seconds costs one more bake, and no long fault" {
+  totals = checked_run("0:00 10 70 0 beam_blocked\n0:01:27 10 70 0\n0:20 10 70 0")
+  expect totals.fault <= 1 and totals.dew > 900
+}
