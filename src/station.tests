@@ -326,3 +326,22 @@ test "a beam that comes back in a bake's last seconds costs one more bake, and n
   totals = checked_run("0:00 10 70 0 beam_blocked\n0:01:27 10 70 0\n0:20 10 70 0")
   expect totals.fault <= 1 and totals.dew > 900
 }
+
+// The lengths take in every second of a bake, of the rest after it, and of the bake after that.
+test "however long a sensor was out, its fault ends within 5 seconds of its return" {
+  mishap = each(weather.Mishap.beam_blocked, :thermometer_dead)
+  start = each(3, 200)  // This is during a bake, or while measuring.
+  for end in start + 1..start + 800 {
+    text = row(0, 10.0, 70.0, 5)
+      + row(start, 10.0, 70.0, 5, mishap)
+      + row(end, 10.0, 70.0, 5)
+      + row(end + 240, 10.0, 70.0, 5)
+    var last = Status.settling
+    _ = run(weather.parse(text), 1, (second, _) => {
+      last = second.output.status
+      if second.time > end + 5 { expect last is not :fault(_) }
+    })
+
+    expect last is :measuring(_)
+  }
+}
