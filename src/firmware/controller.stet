@@ -68,6 +68,7 @@ type Machine {
   in_stage: Timer = 0,
   since_bake: Timer = 0,
   since_freeze: Timer = long_ago,
+  since_dark: Timer = long_ago,
   out_of_control: Timer = 0,
   under_control: Timer = 0,
   too_thick: Timer = 0,
@@ -178,12 +179,14 @@ fn Machine.step(edit self, sample: Sample) -> Output {
   @in_stage = tick(@in_stage)
   @since_bake = tick(@since_bake)
   @since_freeze = tick(@since_freeze)
+  @since_dark = tick(@since_dark)
   output
 }
 
 fn Machine.change_stage(edit self, sample: Sample, second: Observation?) {
   mirror = sample.mirror else return @enter(:resting(:no_thermometer))
   is_dark = sample.beam < dimmest_beam
+  if is_dark { @since_dark = 0 }
   match @stage {
     :baking(so_far) => {
       progress = so_far.after(mirror, sample.beam)
@@ -193,7 +196,8 @@ fn Machine.change_stage(edit self, sample: Sample, second: Observation?) {
         @since_freeze = long_ago
         @enter(:regulating)
       } else if @in_stage >= bake.longest_seconds {
-        @enter(:resting(if is_dark { :dark_beam } else { :bake_failed }))
+        // A bake that couldn't see throughout has had no fair try, even if the beam is back by now.
+        @enter(:resting(if @since_dark <= @in_stage { :dark_beam } else { :bake_failed }))
       } else {
         @stage = :baking(progress)
       }

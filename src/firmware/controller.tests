@@ -41,6 +41,15 @@ test "a bake that gets nowhere is given up after 90 seconds, and tried again aft
   }
 }
 
+test "a bake that lost the beam is tried again at once, and only that one is excused" {
+  var controller = Controller()
+  controller.stays(:cleaning, 1, dark)
+  controller.stays(:cleaning, 89, misted)
+  controller.stays(:fault(:dark_beam), 1, misted)
+  controller.stays(:cleaning, 90, misted)
+  controller.stays(:fault(:bake_failed), 600, misted)
+}
+
 test "a sensor's fault rests the cooler at once, and ends with a bake" {
   (sample, fault) =
     each((Sample { ..misted, mirror: none }, Fault.no_thermometer), (dark, Fault.dark_beam))
