@@ -345,3 +345,9 @@ test "however long a sensor was out, its fault ends within 5 seconds of its retu
     expect last is :measuring(_)
   }
 }
+
+test "a puff, cooling air and a dying cooler don't add up to a percent beyond the accuracy" {
+  text = "0:00 -13.647 30.465 0\n0:08:37 -20.468 73.682 0\n0:08:38 -19.267 69.469 100\n"
+    + "0:08:39 -20.681 75.615 100\n0:08:51 -20.801 75.617 100 cooler_dead\n0:13:25 -23.677 0 100"
+  _ = checked_run(text, lag_seconds: 10)
+}
