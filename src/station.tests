@@ -1,4 +1,5 @@
 // These run the whole instrument, and compare what it publishes with what was really there.
+import arrays
 import random
 import ./firmware/phase { Label }
 import ./firmware/status { Humidity }
@@ -350,4 +351,52 @@ test "a puff, cooling air and a dying cooler don't add up to a percent beyond th
   text = "0:00 -13.647 30.465 0\n0:08:37 -20.468 73.682 0\n0:08:38 -19.267 69.469 100\n"
     + "0:08:39 -20.681 75.615 100\n0:08:51 -20.801 75.617 100 cooler_dead\n0:13:25 -23.677 0 100"
   _ = checked_run(text, lag_seconds: 10)
+}
+
+// Three upsets within seconds, each small enough to pass for steady: a puff of vapor, air that
+// cools as fast as calm air may, and a cooler that dies with little work to do. Each knob is from 0
+// to 1. The percent stays the same from second 302 on.
+fn upset_weather(air: F64, frost_percent: F64, knobs: [F64; 4]) -> Text {
+  before = frost_percent * (1.0 - 0.1 * knobs[0])
+  (puff, after) = (before * (1.0 + 0.08 * knobs[1]), before * (1.0 + 0.01 * knobs[2]))
+  cooling = 8 + (8.0 * knobs[3]).to_int_clamped(0, 8)
+  row(0, air, before, 100)
+    + row(300, air, before, 100)
+    + row(301, air, puff, 100)
+    + row(302, air, after, 100)
+    + row(302 + cooling, air - 0.01 * F64(cooling), after, 100, :cooler_dead)
+    + row(312 + cooling, air - 0.01 * F64(cooling + 10), after, 100)
+}
+
+// The unrounded percent's largest error from second `start` on, as a share of what's allowed.
+fn worst_error(text: Str, start: Int) -> F64 {
+  var worst = 0.0
+  _ = run(weather.parse(text), 1, (second, _) => {
+    :measuring(reading) = second.output.status else return
+    if second.time >= start and reading.humidity is some(humidity) {
+      pascals = mirror.vapor_pascals(second.conditions)
+      worst = max(worst, (F64(humidity.pressure) / 1e6 - pascals).abs() / allowed_error(pascals))
+    }
+  })
+
+  worst
+}
+
+// Drawn weather hardly ever lines its upsets up, so this keeps turning the knobs toward the worst.
+test "the percent is accurate in the worst weather that a search can find" {
+  set_time_limit(120s)
+
+  // Ice is in balance with the air at about these humidities.
+  (air, frost_percent) = each((-10.0, 90.0), (-25.0, 78.0), (-40.0, 68.0), (-45.0, 65.0))
+  var rng = random.new(1)
+  for _ in 0..4 {
+    var knobs = [0.0; 4], worst = 0.0
+    for _ in 0..500 {
+      tried = arrays.map(knobs, knob => (knob + jolt(edit rng, 1.0)).clamp(0.0, 1.0))
+      found = worst_error(upset_weather(air, frost_percent, tried), 312)
+      if found >= worst { (knobs, worst) = (tried, found) }
+    }
+
+    expect 0.0 < worst < 1.0
+  }
 }
