@@ -21,6 +21,7 @@
 - The instrument starts with a bake. A bake ends once the mirror is at least 75 °C and the beam has been level for 5 seconds. The next is due four hours later.
 - A film that has been over 2% too thick for 30 minutes is baked off early, unless the fault `out_of_reach` is on.
 - A reading also needs the mirror to have stayed within 0.05 °C of its setpoint, and no colder than -60 °C, for 60 seconds.
+- A reading also needs its vapor pressure to be within 0.4%, or 0.012 Pa if that's more, of what the film's growth has shown in the last few seconds.
 - A dew or frost point that moves by more than 6 °C an hour isn't steady, so that time is settling.
 - A doubtful film is forced to freeze only if its dew point is below -1 °C. Any warmer, the ice couldn't be thinned again without melting.
 - A forced freeze counts as settling. It's given up after 60 seconds, as it is in air above about 24 °C, and isn't repeated for 30 minutes unless there's a bake.

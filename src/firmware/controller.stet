@@ -306,5 +306,9 @@ fn Machine.regulating_status(self, seen: Observation, sample: Sample) -> Status 
   // The second that ended the bake was measured against the old dry beam, so it can't count.
   if @since_bake < steadiness.required_seconds { return :settling }
   if not @air.is_calm() { return :settling }
-  :measuring(Reading(@evidence.label(), seen.mirror, sample.air))
+
+  // A steady mirror may still wander by 0.1 degrees, which alone is about 1% of the vapor.
+  label = @evidence.label()
+  if not @regulator.is_in_balance(seen.mirror, label) { return :settling }
+  :measuring(Reading(label, seen.mirror, sample.air))
 }

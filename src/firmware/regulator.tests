@@ -36,3 +36,16 @@ test "a film that's too thick is warmed, and one that's too thin is cooled" {
   expect regulator.setpoint(target_film * 11 / 10, label) > -7900
   expect regulator.setpoint(target_film * 9 / 10, label) < -8100
 }
+
+test "the balance is good to 0.4% of the vapor, or to the beam's noise in dry air" {
+  // These many thousandths of a degree are just within that, and just beyond it.
+  (mirror, within, beyond) = each((-20_000, 39, 43), (-58_000, 60, 70))
+  direction = each(-1, 1)
+  var regulator = Regulator()
+  for _ in 0..100 {
+    regulator.observe(Observation { mirror, film: target_film }, :frost)
+  }
+
+  expect regulator.is_in_balance(mirror + direction * within, :frost)
+  expect not regulator.is_in_balance(mirror + direction * beyond, :frost)
+}
