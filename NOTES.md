@@ -4,7 +4,10 @@
 - SPEC.md gives no "required time" and doesn't say what steady is. Here it's 60 seconds, with the film within 2% of its target and the mirror within a span of 0.1 °C.
 - Does the air's temperature have to be steady too? SPEC.md doesn't say, but the film lags behind the air's thermometer, so a jump would give a percent that the air never had. Here a reading waits until the air has moved by at most 0.01 °C in each of the last 10 seconds, and that time is settling.
 - May a steady film whose state can't be settled be published at all? Here it is, labeled `doubtful`, with the mirror's temperature and no humidity.
-- How short is a short cleaning gap? Here a bake takes at most 90 seconds, and settling after it usually takes two or three minutes more.
+- How short is a short cleaning gap? Here a bake takes at most 90 seconds, and settling after it usually takes two or three minutes more. It takes up to 23 minutes in warm air with a dew point near -1 °C, and about as long with a frost point near -60 °C. A film that won't thin can cost over half an hour.
+- Should a slow start in very dry air be a fault? With a frost point below about -54 °C, the film takes over 10 minutes to form, so each bake is followed by `out_of_reach` although readings then come. The summary's gap ends at that fault, so it's shorter than the real wait. The alternative is to wait longer while the film is growing.
+- Should the very edge of the range be a fault? With a frost point within about 0.05 °C of -60 °C, noise carries the mirror in and out of range, and it's settling for hours with neither a reading nor a fault. The alternative is to count the 10 minutes until a whole good minute ends them, which would make other faults a minute longer.
+- Should ice that's lost be frozen again at once? Here the 30 minutes' wait follows a freeze that worked too, so if sudden dry air takes the ice, readings are doubtful for the rest of it. The alternative is to wait only after a failed freeze.
 - How dirty may the weather be? One beam can't tell dirt from film, so dirt is limited to 100% a day, which can't pass for a film between two bakes. A higher limit would need more frequent bakes.
 
 ## Rules that always hold
@@ -23,12 +26,12 @@
 - A reading also needs the mirror to have stayed within 0.05 °C of its setpoint, and no colder than -60 °C, for 60 seconds.
 - A reading also needs its vapor pressure to be within 0.4%, or 0.012 Pa if that's more, of what the film's growth has shown in the last few seconds.
 - A dew or frost point that moves by more than 6 °C an hour isn't steady, so that time is settling.
-- A doubtful film is forced to freeze only if its dew point is below -1 °C. Any warmer, the ice couldn't be thinned again without melting.
+- A doubtful film is forced to freeze only if its dew point is estimated to be below -1 °C. Any warmer, the ice couldn't be thinned again without melting. The estimate runs low while a thick film is drying fast, so a film up to about a degree warmer may be frozen then.
 - A forced freeze counts as settling. It's given up after 60 seconds, as it is in air above about 24 °C, and isn't repeated for 30 minutes unless there's a bake.
 - The faults `no_thermometer`, `dark_beam` and `bake_failed` turn the cooler off, and end with a bake. That comes as soon as the sensor is back, and for the last two it's also tried every 10 minutes.
 - A bake that runs out of time gives `dark_beam` if the beam was dark in any of its seconds, and otherwise `bake_failed`. If the beam is back by then, that fault lasts one second.
 - The fault `out_of_reach` starts when the mirror has been off its setpoint or below -60 °C for 10 minutes, as with very dry air or a dead cooler. The cooler keeps trying.
 - A fault is part of the result, so the command still exits with 0.
 - The first reading after a break, or with a new label, is printed at once, whatever `--every` says.
-- In the summary, a cleaning gap runs from the start of a bake to the next reading or fault.
+- In the summary, a cleaning gap runs from the start of a bake to the next reading or fault. Another bake in that time is part of the same gap.
 - The whole history is checked before anything is printed. Its times are under a million hours.

@@ -41,7 +41,7 @@ src/firmware is the instrument, starting from controller.stet. It runs in fixed 
 ## What's proved
 For any signals at all from the sensors:
 - A reading is published only if, for the last 60 seconds, the film was within 2% of its target and the mirror stayed within a span of 0.1 °C. The mirror is then no colder than -60 °C, and the air has moved by at most 0.01 °C in each of the last 10 seconds.
-- The film is measured against the dry beam, which is taken at the end of each finished bake and at no other time. The mirror has then been at least 75 °C, with a level beam, for 5 seconds.
+- The film is measured against the dry beam, so any dirt since the last bake counts as film. The dry beam is taken at the end of each finished bake and at no other time. The mirror has then been at least 75 °C, with a level beam, for 5 seconds.
 - A reading comes at least a minute and less than four hours after a finished bake, and uses that bake's dry beam. Since that bake, the mirror's thermometer has worked, the beam has never been dark, and no other bake has begun.
 - It's labeled dew just when the film has been above 0.1 °C for 30 seconds. It's labeled frost just when the film spent 3 seconds below -40 °C, and has been in sight and below -0.1 °C ever since. Any other is labeled doubtful, and has no humidity.
 - Its vapor pressure is the water table's for dew and the ice table's for frost, at that second's mirror temperature. Its percent is that pressure over the water table's for that second's air, to the nearest tenth.
@@ -56,9 +56,9 @@ For any run that reaches the end of its history:
 The proofs stop at the firmware's samples and at those counts. They don't cover what's really on the mirror, what's in the vapor tables, or the printed text.
 
 ## What's only tested
-- That readings come at all. In a 180-day winter, which takes under 3 seconds to run, the instrument measures over 98% of the time. The gap from the start of a bake to the next reading is usually about 3 minutes there, and always under 10.
+- That readings come at all. In a 180-day winter, which takes a few seconds to run, the instrument measures over 98% of the time. The gap from the start of a bake to the next reading is usually about 3 minutes there, and always under 10. Whatever came before, an hour of still weather with sound hardware gives a reading, if the dew point is at least -58 °C and within 25 °C of the air.
 - That the simulated mirror is really dry and clean when a bake finishes, and that four hours of the worst dirt can't pass for a film.
-- That labels match the simulated film, and that the vapor pressure is within 1% plus 0.05 Pa of the air's. The percent has the same accuracy before it's rounded. After a sudden change, either may be up to 10 seconds out of date. The tests' weather has rows as close as a second apart.
+- That labels match the simulated film, and that the vapor pressure is within 1% plus 0.05 Pa of the air's. The percent has the same accuracy before it's rounded. After a sudden change, either may be up to 10 seconds out of date. The tests' weather has rows as close as a second apart, and one test searches for the worst.
 - That the vapor tables follow the Magnus formulas, which is tried at every temperature that the thermometers can give.
-- That a reading waits for the mirror to follow its setpoint, when a freeze is forced, and when a fault starts or is retried.
+- That a reading waits for the mirror to follow its setpoint and for the film to be in balance, when a freeze or an early bake is forced, and when a fault starts, ends or is retried.
 - Reading the weather, the simulation, the count and length of cleaning gaps, and the printing.
