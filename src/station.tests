@@ -1,5 +1,4 @@
 // These run the whole instrument, and compare what it publishes with what was really there.
-import arrays
 import random
 import ./firmware/phase { Label }
 import ./firmware/status { Humidity }
@@ -392,7 +391,8 @@ test "the percent is accurate in the worst weather that a search can find" {
   for _ in 0..4 {
     var knobs = [0.0; 4], worst = 0.0
     for _ in 0..500 {
-      tried = arrays.map(knobs, knob => (knob + jolt(edit rng, 1.0)).clamp(0.0, 1.0))
+      var tried = copy knobs
+      for edit knob in tried { knob = (knob + jolt(edit rng, 1.0)).clamp(0.0, 1.0) }
       found = worst_error(upset_weather(air, frost_percent, tried), 312)
       if found >= worst { (knobs, worst) = (tried, found) }
     }
