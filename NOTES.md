@@ -1,14 +1,8 @@
 # Notes
 
 ## Open questions
-- SPEC.md gives no "required time" and doesn't say what steady is. Here it's 60 seconds, with the film within 2% of its target and the mirror within a span of 0.1 °C.
-- Does the air's temperature have to be steady too? SPEC.md doesn't say, but the film lags behind the air's thermometer, so a jump would give a percent that the air never had. Here a reading waits until the air has moved by at most 0.01 °C in each of the last 10 seconds, and that time is settling.
-- May a steady film whose state can't be settled be published at all? Here it is, labeled `doubtful`, with the mirror's temperature and no humidity.
-- How short is a short cleaning gap? Here a bake takes at most 90 seconds, and settling after it usually takes two or three minutes more. It takes up to 23 minutes in warm air with a dew point near -1 °C, and about as long with a frost point near -60 °C. A film that won't thin can cost over half an hour.
 - Should a slow start in very dry air be a fault? With a frost point below about -54 °C, the film takes over 10 minutes to form, so each bake is followed by `out_of_reach` although readings then come. The summary's gap ends at that fault, so it's shorter than the real wait. The alternative is to wait longer while the film is growing.
-- Should the very edge of the range be a fault? With a frost point within about 0.05 °C of -60 °C, noise carries the mirror in and out of range, and it's settling for hours with neither a reading nor a fault. The alternative is to count the 10 minutes until a whole good minute ends them, which would make other faults a minute longer.
 - Should ice that's lost be frozen again at once? Here the 30 minutes' wait follows a freeze that worked too, so if sudden dry air takes the ice, readings are doubtful for the rest of it. The alternative is to wait only after a failed freeze.
-- How dirty may the weather be? One beam can't tell dirt from film, so dirt is limited to 100% a day, which can't pass for a film between two bakes. A higher limit would need more frequent bakes.
 
 ## Rules that always hold
 1. A reading is published only after both film and temperature have stayed steady for the required time.
@@ -22,7 +16,11 @@
 
 ## Other rules
 - The instrument starts with a bake. A bake ends once the mirror is at least 75 °C and the beam has been level for 5 seconds. The next is due four hours later.
+- Settling after a bake usually takes two or three minutes. It takes up to 23 minutes in warm air with a dew point near -1 °C, and about 25 with a frost point near -60 °C. A film that won't thin can cost over half an hour.
+- One beam can't tell dirt from film, so dirt is limited to 100% a day, which can't pass for a film between two bakes.
 - A film that has been over 2% too thick for 30 minutes is baked off early, unless the fault `out_of_reach` is on.
+- Steady means 60 seconds with the film within 2% of its target and the mirror within a span of 0.1 °C. The air must also have moved by at most 0.01 °C in each of the last 10 seconds. The wait for that is settling.
+- A steady film whose state can't be settled is published as `doubtful`, with the mirror's temperature and no humidity.
 - A reading also needs the mirror to have stayed within 0.05 °C of its setpoint, and no colder than -60 °C, for 60 seconds.
 - A reading also needs its vapor pressure to be within 0.4%, or 0.012 Pa if that's more, of what the film's growth has shown in the last few seconds.
 - A dew or frost point that moves by more than 6 °C an hour isn't steady, so that time is settling.

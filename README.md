@@ -24,6 +24,8 @@ Cools a simulated mirror until mist dims a reflected beam, and holds that film s
 
 A line is either a change of state or a reading. Readings are printed once a minute unless `--every` gives other seconds. `--trace` prints each second's temperature, beam and drive instead, beside what the film really is. `--seed` changes the noise. The exit code is 1 for a mistake in the weather, 2 for a wrong option or an unreadable file, and 3 if output was lost.
 
+It measures frost points down to -60 °C. Within about 0.05 °C of that limit, noise carries the mirror in and out of range, and it may be settling for hours with neither a reading nor a fault. The worst dirt moves that edge to about -60.3 °C.
+
 ## The weather
 It comes from a file or standard input, with at least two rows in order of time. `#` starts a comment. The numbers change evenly between rows, and the run lasts from the first row to the last.
 
