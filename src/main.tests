@@ -94,3 +94,62 @@ test "readings are printed once a minute, unless another interval is given" with
 test "an interval of zero is refused" with scenarios {
   with_tool(() => { expect run_command("mild --every 0").exit_code == 2 })
 }
+
+fn expect_log(input: Str, interval: Int, log: Str) {
+  with_tool(() => {
+    expect run_command("--every {interval}", input: input)
+      == CommandResult { exit_code: 0, stdout: "{log}\n" }
+  })
+}
+
+test "a slow film in deep cold is settling, and all in the cleaning gap" with scenarios {
+  expect_log("0:00 -55 60 5\n0:20 -55 60 5", 300, """
+    #     time  what      mirror_c   vapor_pa  humidity
+       0:00:00  cleaning
+       0:00:24  settling
+       0:12:43  measuring
+       0:12:43  frost      -54.889      2.124     60.0%
+       0:17:43  frost      -54.884      2.126     60.1%
+    # 1200 s: 437 measuring, 739 settling, 24 cleaning, 0 fault
+    # measuring: 0 s dew, 437 s frost, 0 s doubtful
+    # cleaning gaps: 1, the longest 763 s
+    """)
+}
+
+test "the slow film after a later bake is no fault either" with scenarios {
+  expect_log("0:00 -50 26 5\n4:30 -50 26 5", 36000, """
+    #     time  what      mirror_c   vapor_pa  humidity
+       0:00:00  cleaning
+       0:00:22  settling
+       0:15:42  measuring
+       0:15:42  frost      -56.761      1.664     26.1%
+       1:42:16  settling
+       1:42:17  measuring
+       1:42:17  frost      -56.790      1.658     26.0%
+       2:57:09  settling
+       2:57:10  measuring
+       2:57:10  frost      -56.786      1.659     26.0%
+       4:00:22  cleaning
+       4:01:02  settling
+       4:16:21  measuring
+       4:16:21  frost      -56.788      1.659     26.0%
+    # 16200 s: 14297 measuring, 1841 settling, 62 cleaning, 0 fault
+    # measuring: 0 s dew, 14297 s frost, 0 s doubtful
+    # cleaning gaps: 2, the longest 959 s
+    """)
+}
+
+test "after a reading, air that turns too dry is a fault in 10 minutes" with scenarios {
+  expect_log("0:00 -45 60 5\n0:40 -45 60 5\n0:41 -45 3 5\n1:10 -45 3 5", 3600, """
+    #     time  what      mirror_c   vapor_pa  humidity
+       0:00:00  cleaning
+       0:00:21  settling
+       0:05:25  measuring
+       0:05:25  frost      -45.613      6.703     60.0%
+       0:40:02  settling
+       0:50:03  fault out_of_reach
+    # 4200 s: 2077 measuring, 905 settling, 21 cleaning, 1197 fault
+    # measuring: 0 s dew, 2077 s frost, 0 s doubtful
+    # cleaning gaps: 1, the longest 325 s
+    """)
+}
