@@ -400,3 +400,83 @@ test "the percent is accurate in the worst weather that a search can find" {
     expect 0.0 < worst < 1.0
   }
 }
+
+// The humidity that gives this frost point, or this dew point above zero, as far as air can hold
+// it.
+fn humidity_for(air: F64, point: F64) -> F64 {
+  pascals = if point < 0.0 {
+    611.2 * (22.46 * point / (272.62 + point)).exp()
+  } else {
+    100.0 * pascals_per_percent(point)
+  }
+
+  min(pascals / pascals_per_percent(air), 100.0)
+}
+
+test "in still weather within reach there's no fault, and a gap is the whole wait for a reading" {
+  set_time_limit(120s)
+  var rng = random.new(1)
+  for _ in 0..300 {
+    // A film forms most slowly at the cold end, and each limit is often met exactly.
+    point = max(-60.0 + 85.0 * rng.float().powi(3), -59.0)
+    air = point + min(-3.0 + 33.0 * rng.float(), 25.0)
+    (humidity, dirt) = (humidity_for(air, point), rng.between(0, 100))
+    text = row(0, air, humidity, dirt) + row(4 * 3600 + 1800, air, humidity, dirt)
+    var wait = 0, longest_wait = 0
+    totals = run(weather.parse(text), rng.next(), (second, _) => {
+      status = second.output.status
+      if status is :measuring(_) { wait = 0 } else if status is :cleaning or wait > 0 { wait += 1 }
+      longest_wait = max(longest_wait, wait)
+    })
+
+    expect totals.fault == 0 and totals.gaps == 2 and totals.longest_gap == longest_wait
+  }
+}
+
+// The seconds from the end of the first bake to the first `out_of_reach`.
+fn delay_of_fault(text: Str, seed: u64 = 1) -> Int {
+  var delay = 0, has_come = false
+  _ = run(weather.parse(text), seed, (second, _) => {
+    if second.output.status is :fault(:out_of_reach) { has_come = true }
+    if not has_come and second.output.status is not :cleaning { delay += 1 }
+  })
+
+  expect has_come
+  delay
+}
+
+test "air that's too dry to measure is a fault within 30 minutes of the bake" {
+  var rng = random.new(1)
+  for _ in 0..300 {
+    air = -64.0 + 114.0 * rng.float().powi(2)
+    humidity = humidity_for(air, -60.5 - 20.0 * rng.float().powi(4))
+    dirt = rng.between(0, 100)
+    text = row(0, air, humidity, dirt) + row(1900, air, humidity, dirt)
+    expect delay_of_fault(text, rng.next()) <= 1800
+  }
+}
+
+// Any second between the end of the first bake and the film's first reaching 90% of its target.
+fn second_before_film(text: Str, seed: u64, edit rng: random.Rng) -> Int {
+  var seconds = List<Int>(), has_formed = false
+  _ = run(weather.parse(text), seed, (second, rig) => {
+    if rig.film > 0.9 * 1150.0 { has_formed = true }
+    if not has_formed and second.output.status is :settling { seconds.push(second.time) }
+  })
+
+  rng.choice(seconds) else panic("the mirror is dry when a bake ends")
+}
+
+test "a cooler that dies before the film has formed is a fault within 30 minutes of the bake" {
+  set_time_limit(120s)
+  var rng = random.new(1)
+  for _ in 0..1000 {
+    // In air that's colder than its frost point, ice goes on growing without the cooler.
+    point = -60.0 + 58.0 * rng.float().powi(2)
+    air = point - 3.0 + 28.0 * rng.float().powi(4)
+    (humidity, dirt, seed) = (humidity_for(air, point), rng.between(0, 100), rng.next())
+    (start, end) = (row(0, air, humidity, dirt), row(1900, air, humidity, dirt))
+    death = second_before_film(start + end, seed, edit rng)
+    expect delay_of_fault(start + row(death, air, humidity, dirt, :cooler_dead) + end, seed) <= 1800
+  }
+}
