@@ -1,7 +1,6 @@
 # Notes
 
 ## Open questions
-- Should a slow start in very dry air be a fault? With a frost point below about -54 °C, the film takes over 10 minutes to form, so each bake is followed by `out_of_reach` although readings then come. The summary's gap ends at that fault, so it's shorter than the real wait. The alternative is to wait longer while the film is growing.
 - Should ice that's lost be frozen again at once? Here the 30 minutes' wait follows a freeze that worked too, so if sudden dry air takes the ice, readings are doubtful for the rest of it. The alternative is to wait only after a failed freeze.
 
 ## Rules that always hold
@@ -13,6 +12,9 @@
 6. A published humidity is the air's real humidity, to within the instrument's accuracy.
 7. The dry beam is only taken from a hot mirror with a level beam, at the end of a bake.
 8. A reading comes within four hours of a finished bake, with no sensor's fault in between.
+9. A sound instrument never reports a fault in weather that has been still since the last bake, with a frost point of at least -59 °C and within 25 °C of the air.
+10. A dead cooler, or air that's clearly too dry to measure, ends in a fault.
+11. Whatever came before, an hour of still weather within reach gives a reading.
 
 ## Other rules
 - The instrument starts with a bake. A bake ends once the mirror is at least 75 °C and the beam has been level for 5 seconds. The next is due four hours later.
@@ -28,7 +30,8 @@
 - A forced freeze counts as settling. It's given up after 60 seconds, as it is in air above about 24 °C, and isn't repeated for 30 minutes unless there's a bake.
 - The faults `no_thermometer`, `dark_beam` and `bake_failed` turn the cooler off, and end with a bake. That comes as soon as the sensor is back, and for the last two it's also tried every 10 minutes.
 - A bake that runs out of time gives `dark_beam` if the beam was dark in any of its seconds, and otherwise `bake_failed`. If the beam is back by then, that fault lasts one second.
-- The fault `out_of_reach` starts when the mirror has been off its setpoint or below -60 °C for 10 minutes, as with very dry air or a dead cooler. The cooler keeps trying.
+- The fault `out_of_reach` starts when the mirror has been off its setpoint or below -60 °C for 10 minutes, as with very dry air or a dead cooler. The cooler keeps trying, and the fault lasts until the mirror is back.
+- Before the first reading after a bake, that fault is held back while there's frost of at least half the target and the mirror is less than 1 °C above its setpoint. The wait is settling, and ends 30 minutes after the bake.
 - A fault is part of the result, so the command still exits with 0.
 - The first reading after a break, or with a new label, is printed at once, whatever `--every` says.
 - In the summary, a cleaning gap runs from the start of a bake to the next reading or fault. Another bake in that time is part of the same gap.

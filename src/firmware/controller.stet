@@ -21,6 +21,12 @@ const tracking_tolerance = 50
 // How long the mirror may be out of control before that's a fault.
 const patience_seconds = 600
 
+// In deep cold, the first film after a bake takes over 20 minutes to form. It's given this long.
+const forming_seconds = 1800
+
+// A working cooler keeps the mirror less than this far above its setpoint while a film grows.
+const cooling_tolerance = 1000
+
 // How long to rest in a fault before trying whether a bake will cure it.
 const retry_seconds = 600
 
@@ -72,7 +78,9 @@ type Machine {
   out_of_control: Timer = 0,
   under_control: Timer = 0,
   too_thick: Timer = 0,
-  dry_beam: Light = 0,  // This is measured at the end of each bake.
+  is_out_of_reach: Bool = false,
+  has_measured: Bool = false,  // Whether a reading has come since the last bake.
+  dry_beam: Light = 0,         // This is measured at the end of each bake.
   window: Window = Window(),
   evidence: Evidence = Evidence(),
   air: Air = Air(),
@@ -176,6 +184,7 @@ fn Machine.step(edit self, sample: Sample) -> Output {
 
   @change_stage(sample, second)
   output = @act(sample, second)
+  if output.status is :measuring(_) { @has_measured = true }
   @in_stage = tick(@in_stage)
   @since_bake = tick(@since_bake)
   @since_freeze = tick(@since_freeze)
@@ -194,6 +203,7 @@ fn Machine.change_stage(edit self, sample: Sample, second: Observation?) {
         @dry_beam = sample.beam
         @since_bake = 0
         @since_freeze = long_ago
+        @has_measured = false
         @enter(:regulating)
       } else if @in_stage >= bake.longest_seconds {
         // A bake that couldn't see throughout has had no fair try, even if the beam is back by now.
@@ -230,10 +240,8 @@ fn Machine.change_stage(edit self, sample: Sample, second: Observation?) {
 // Ice hardly thins in very dry air, or with its frost point just under the ceiling. But if the
 // cooler is at fault, a bake would only fail.
 fn Machine.is_overgrown(self) -> Bool {
-  @too_thick >= longest_thinning_seconds and not @is_out_of_reach()
+  @too_thick >= longest_thinning_seconds and not @is_out_of_reach
 }
-
-fn Machine.is_out_of_reach(self) -> Bool { @out_of_control > patience_seconds }
 
 // A film that balances below the freezing setpoint needs no forcing, which would only warm it.
 fn Machine.should_freeze(self, seen: Observation) -> Bool {
@@ -249,6 +257,7 @@ fn Machine.enter(edit self, stage: Stage) {
   @out_of_control = 0
   @under_control = 0
   @too_thick = 0
+  @is_out_of_reach = false
 }
 
 fn Machine.act(edit self, sample: Sample, second: Observation?) -> Output {
@@ -279,9 +288,18 @@ fn Machine.regulate(edit self, seen: Observation) -> Drive {
     (setpoint - seen.mirror).abs() <= tracking_tolerance and seen.mirror >= lowest_reading
   @under_control = if is_controlled { tick(@under_control) } else { 0 }
   @out_of_control = if is_controlled { 0 } else { tick(@out_of_control) }
+  @is_out_of_reach = not is_controlled and (@is_out_of_reach or @has_lost_patience(seen, setpoint))
   is_too_thick = seen.film > target_film + steadiness.film_tolerance
   @too_thick = if is_too_thick { tick(@too_thick) } else { 0 }
   @thermostat.drive_toward(setpoint, seen.mirror)
+}
+
+fn Machine.has_lost_patience(self, seen: Observation, setpoint: Temperature) -> Bool {
+  // Mist shows within 10 minutes in any air that can be measured. After that, the mirror may have
+  // to stay below the lowest reading for a long while, to grow the rest of the film.
+  is_forming_frost = @evidence.label() == :frost and seen.mirror < setpoint + cooling_tolerance
+  if not @has_measured and @since_bake < forming_seconds and is_forming_frost { return false }
+  @out_of_control > patience_seconds
 }
 
 fn Machine.setpoint(self, seen: Observation) -> Temperature {
@@ -297,7 +315,7 @@ fn Machine.should_keep_ice(self) -> Bool {
 }
 
 fn Machine.regulating_status(self, seen: Observation, sample: Sample) -> Status {
-  if @is_out_of_reach() { return :fault(:out_of_reach) }
+  if @is_out_of_reach { return :fault(:out_of_reach) }
 
   // In very dry air, the film changes so slowly that a stuck mirror looks steady without being in
   // balance.

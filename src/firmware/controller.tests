@@ -65,6 +65,40 @@ test "10 minutes without mist is a fault, but the cooler keeps trying" {
   expect controller.step(too_dry) == Output { drive: -full_drive, status: :fault(:out_of_reach) }
 }
 
+// The mirror is on its setpoint, but below the lowest reading.
+const deep_frost = Sample { ..misted, mirror: -65_000 }
+
+test "the first frost after each bake has 30 minutes to form" {
+  var controller = freshly_baked()
+  for _ in 0..2 {
+    controller.stays(:settling, 1799, deep_frost)
+    controller.stays(:fault(:out_of_reach), 1, deep_frost)
+    expect controller.after(200, Sample { ..misted, mirror: -55_000 }) is :measuring(_)
+
+    controller.stays(:fault(:dark_beam), 1, dark)
+    controller.stays(:cleaning, 6, hot_and_dry)
+    controller.stays(:settling, 1, hot_and_dry)
+  }
+}
+
+test "after a reading, frost that's too cold to read has only 10 minutes" {
+  var controller = freshly_baked()
+  expect controller.after(200, Sample { ..misted, mirror: -55_000 }) is :measuring(_)
+  controller.stays(:settling, 600, deep_frost)
+  controller.stays(:fault(:out_of_reach), 1, deep_frost)
+}
+
+test "frost that the cooler doesn't keep up with has only 10 minutes" {
+  var controller = freshly_baked()
+  expect controller.after(600, Sample { ..deep_frost, beam: 700_000 }) == :fault(:out_of_reach)
+}
+
+test "a fault that has started isn't taken back when frost begins to form" {
+  var controller = freshly_baked()
+  expect controller.after(600, Sample { ..deep_frost, beam: 900_000 }) == :fault(:out_of_reach)
+  controller.stays(:fault(:out_of_reach), 1500, deep_frost)
+}
+
 test "a freeze that runs past four hours is followed by a bake, and not by a reading" {
   var controller = freshly_baked()
   _ = controller.after(4 * 3600 - 30, misted)
