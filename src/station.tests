@@ -480,3 +480,9 @@ test "a cooler that dies before the film has formed is a fault within 30 minutes
     expect delay_of_fault(start + row(death, air, humidity, dirt, :cooler_dead) + end, seed) <= 1800
   }
 }
+
+test "a failed freeze and ice that coasts past its target don't delay that fault any longer" {
+  // Each restarts the 10 minutes just before they run out.
+  air = "-39.8475 72.11978 0"
+  expect delay_of_fault("0:00 {air}\n0:00:35 {air} cooler_dead\n0:40 {air}", 6189) <= 1800
+}
