@@ -486,3 +486,16 @@ test "a failed freeze and ice that coasts past its target don't delay that fault
   air = "-39.8475 72.11978 0"
   expect delay_of_fault("0:00 {air}\n0:00:35 {air} cooler_dead\n0:40 {air}", 6189) <= 1800
 }
+
+// The rates put the failed freeze, and the film's passing its target, at every time that matters.
+test "a cooler that dies with the first ice is a fault in 30 minutes, however fast that ice grows" {
+  set_time_limit(120s)
+  (air, death) = each((-39.8, 35), (-38.5, 34), (-26.0, 31))
+  for millipascals in 300..1500 by 5 {
+    humidity = humidity_for(air, air) + F64(millipascals) / 1000.0 / pascals_per_percent(air)
+    text = row(0, air, humidity, 5)
+      + row(death, air, humidity, 5, :cooler_dead)
+      + row(2000, air, humidity, 5)
+    expect delay_of_fault(text) <= 1800
+  }
+}
