@@ -295,11 +295,16 @@ fn Machine.regulate(edit self, seen: Observation) -> Drive {
 }
 
 fn Machine.has_lost_patience(self, seen: Observation, setpoint: Temperature) -> Bool {
+  if @has_measured or @since_bake > forming_seconds { return @out_of_control > patience_seconds }
+
+  // The fault is due by now, even if a failed freeze or a chance moment on the setpoint has
+  // restarted the count.
+  if @since_bake == forming_seconds { return @out_of_control > patience_seconds / 2 }
+
   // Mist shows within 10 minutes in any air that can be measured. After that, the mirror may have
   // to stay below the lowest reading for a long while, to grow the rest of the film.
   is_forming_frost = @evidence.label() == :frost and seen.mirror < setpoint + cooling_tolerance
-  if not @has_measured and @since_bake < forming_seconds and is_forming_frost { return false }
-  @out_of_control > patience_seconds
+  @out_of_control > patience_seconds and not is_forming_frost
 }
 
 fn Machine.setpoint(self, seen: Observation) -> Temperature {
