@@ -153,3 +153,53 @@ test "after a reading, air that turns too dry is a fault in 10 minutes" with sce
     # cleaning gaps: 1, the longest 325 s
     """)
 }
+
+test "ice that's lost to sudden dry air is frozen again at once" with scenarios {
+  expect_log("0:00 -5 90 5\n0:10 -5 90 5\n0:10:10 -5 30 5\n1:00 -5 30 5", 3600, """
+    #     time  what      mirror_c   vapor_pa  humidity
+       0:00:00  cleaning
+       0:00:13  settling
+       0:02:24  measuring
+       0:02:24  frost       -5.651    379.957     90.0%
+       0:10:02  settling
+       0:11:48  measuring
+       0:11:48  frost      -17.851    126.694     30.0%
+    # 3600 s: 3350 measuring, 237 settling, 13 cleaning, 0 fault
+    # measuring: 0 s dew, 3350 s frost, 0 s doubtful
+    # cleaning gaps: 1, the longest 144 s
+    """)
+}
+
+test "a dead cooler is a fault in 10 minutes, and frost is read once it's back" with scenarios {
+  expect_log("0:00 -20 70 5\n0:05 -20 70 5 cooler_dead\n0:20 -20 70 5\n0:30 -20 70 5", 3600, """
+    #     time  what      mirror_c   vapor_pa  humidity
+       0:00:00  cleaning
+       0:00:16  settling
+       0:02:16  measuring
+       0:02:16  frost      -21.632     88.210     70.0%
+       0:05:01  settling
+       0:15:01  fault out_of_reach
+       0:20:10  settling
+       0:22:10  measuring
+       0:22:10  frost      -21.636     88.176     70.0%
+    # 1800 s: 635 measuring, 840 settling, 16 cleaning, 309 fault
+    # measuring: 0 s dew, 635 s frost, 0 s doubtful
+    # cleaning gaps: 1, the longest 136 s
+    """)
+}
+
+test "a freeze that was given up waits 30 minutes" with scenarios {
+  expect_log("0:00 30 10 5\n0:40 30 10 5", 3600, """
+    #     time  what      mirror_c   vapor_pa  humidity
+       0:00:00  cleaning
+       0:00:09  settling
+       0:04:06  measuring
+       0:04:06  doubtful    -4.960          -         -
+       0:31:32  settling
+       0:35:05  measuring
+       0:35:05  doubtful    -4.964          -         -
+    # 2400 s: 1941 measuring, 450 settling, 9 cleaning, 0 fault
+    # measuring: 0 s dew, 0 s frost, 1941 s doubtful
+    # cleaning gaps: 1, the longest 246 s
+    """)
+}
