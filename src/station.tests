@@ -499,3 +499,28 @@ test "a cooler that dies with the first ice is a fault in 30 minutes, however fa
     expect delay_of_fault(text) <= 1800
   }
 }
+
+test "however often the ice is lost, a film that's easy to freeze is never published as doubtful" {
+  set_time_limit(120s)
+  var rng = random.new(1)
+  for _ in 0..300 {
+    var point = -2.0 - 10.0 * rng.float(), text = "", time = 0
+    (air, dirt) = (point + 5.0 + 10.0 * rng.float(), rng.between(0, 100))
+    for _ in 0..3 {
+      humidity = humidity_for(air, point)
+      text += row(time, air, humidity, dirt)
+      time += rng.between(300, 2000)
+
+      // A cooler that dies below zero lets the ice evaporate, and so does sudden dry air.
+      is_outage = air < -1.0 and rng.chance(0.5)
+      text += row(time, air, humidity, dirt, if is_outage { :cooler_dead } else { none })
+      time += rng.between(1, if is_outage { 900 } else { 10 })
+      if not is_outage { point -= 8.0 * rng.float() }
+    }
+
+    humidity = humidity_for(air, point)
+    text += row(time, air, humidity, dirt) + row(time + 600, air, humidity, dirt)
+    totals = checked_run(text, rng.next(), lag_seconds: 10)
+    expect totals.doubtful == 0 and totals.frost > 0
+  }
+}
