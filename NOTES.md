@@ -1,7 +1,7 @@
 # Notes
 
 ## Open questions
-- Should ice that's lost be frozen again at once? Here the 30 minutes' wait follows a freeze that worked too, so if sudden dry air takes the ice, readings are doubtful for the rest of it. The alternative is to wait only after a failed freeze.
+None.
 
 ## Rules that always hold
 1. A reading is published only after both film and temperature have stayed steady for the required time.
@@ -27,7 +27,8 @@
 - A reading also needs its vapor pressure to be within 0.4%, or 0.012 Pa if that's more, of what the film's growth has shown in the last few seconds.
 - A dew or frost point that moves by more than 6 °C an hour isn't steady, so that time is settling.
 - A doubtful film is forced to freeze only if its dew point is estimated to be below -1 °C. Any warmer, the ice couldn't be thinned again without melting. The estimate runs low while a thick film is drying fast, so a film up to about a degree warmer may be frozen then.
-- A forced freeze counts as settling. It's given up after 60 seconds, as it is in air above about 24 °C, and isn't repeated for 30 minutes unless there's a bake.
+- A forced freeze counts as settling. It's given up after 60 seconds, as it is in air above about 24 °C or with a dead cooler. One that was given up isn't repeated for 30 minutes unless there's a bake.
+- After a freeze that worked, a film that becomes doubtful is frozen again at once. But for 30 minutes, a film that's being dried above 0 °C needs an estimate below -2 °C. Otherwise ice with a frost point just below zero would be melted and frozen for ever, against rule 11.
 - The faults `no_thermometer`, `dark_beam` and `bake_failed` turn the cooler off, and end with a bake. That comes as soon as the sensor is back, and for the last two it's also tried every 10 minutes.
 - A bake that runs out of time gives `dark_beam` if the beam was dark in any of its seconds, and otherwise `bake_failed`. If the beam is back by then, that fault lasts one second.
 - The fault `out_of_reach` starts when the mirror has been off its setpoint or below -60 °C for 10 minutes, as with very dry air or a dead cooler. The cooler keeps trying, and the fault lasts until the mirror is back.

@@ -524,3 +524,10 @@ test "however often the ice is lost, a film that's easy to freeze is never publi
     expect totals.doubtful == 0 and totals.frost > 0
   }
 }
+
+test "thick ice with a frost point just below zero isn't frozen and melted for ever" {
+  // The ice has to be let go, and it then dries so fast that it seems cold enough to freeze again.
+  text = "0:00 1.4 90 93\n0:50:20 -40 19 93 cooler_dead\n0:50:32 11.3 45 93\n"
+    + "0:51:35 8.4 54.4 93\n3:00 8.4 54.4 93"
+  expect longest_silence(text, 50 * 60) < 35 * 60
+}

@@ -32,9 +32,10 @@ const retry_seconds = 600
 
 // Any nearer to zero, the thick ice that a freeze leaves couldn't be thinned without melting it.
 const warmest_worth_freezing = -1000
+const drying_error = 1000  // How far too low the estimate can be while a thick film dries fast.
 const freezing_setpoint = phase.freezing_temperature - 5000
 const longest_freeze_seconds = 60
-const refreeze_seconds = 1800
+const refreeze_seconds = 1800  // This is the wait after a freeze that was given up.
 
 // Ice is thinned no warmer than this, so that it stays beyond doubt.
 const ice_ceiling = -300
@@ -74,6 +75,7 @@ type Machine {
   in_stage: Timer = 0,
   since_bake: Timer = 0,
   since_freeze: Timer = long_ago,
+  since_failed_freeze: Timer = long_ago,
   since_dark: Timer = long_ago,
   out_of_control: Timer = 0,
   under_control: Timer = 0,
@@ -188,6 +190,7 @@ fn Machine.step(edit self, sample: Sample) -> Output {
   @in_stage = tick(@in_stage)
   @since_bake = tick(@since_bake)
   @since_freeze = tick(@since_freeze)
+  @since_failed_freeze = tick(@since_failed_freeze)
   @since_dark = tick(@since_dark)
   output
 }
@@ -203,6 +206,7 @@ fn Machine.change_stage(edit self, sample: Sample, second: Observation?) {
         @dry_beam = sample.beam
         @since_bake = 0
         @since_freeze = long_ago
+        @since_failed_freeze = long_ago
         @has_measured = false
         @enter(:regulating)
       } else if @in_stage >= bake.longest_seconds {
@@ -226,6 +230,7 @@ fn Machine.change_stage(edit self, sample: Sample, second: Observation?) {
         @enter(:resting(:dark_beam))
       } else if @evidence.label() == :frost or @in_stage >= longest_freeze_seconds {
         @since_freeze = 0
+        if @evidence.label() != :frost { @since_failed_freeze = 0 }
         @enter(:regulating)
       }
     }
@@ -247,8 +252,15 @@ fn Machine.is_overgrown(self) -> Bool {
 fn Machine.should_freeze(self, seen: Observation) -> Bool {
   @evidence.label() == :doubtful
     and seen.film >= certain_film
-    and @since_freeze >= refreeze_seconds
-    and freezing_setpoint < @regulator.balance_point(:doubtful) < warmest_worth_freezing
+    and @since_failed_freeze >= refreeze_seconds
+    and freezing_setpoint < @regulator.balance_point(:doubtful) < @warmest_to_freeze(seen)
+}
+
+// Ice that's let go in a thaw leaves thick water, which is dried above zero. If the low estimate
+// from that were trusted, freezing and melting would never end.
+fn Machine.warmest_to_freeze(self, seen: Observation) -> Temperature {
+  may_be_meltwater = seen.mirror > 0 and @since_freeze < longest_thinning_seconds
+  if may_be_meltwater { warmest_worth_freezing - drying_error } else { warmest_worth_freezing }
 }
 
 fn Machine.enter(edit self, stage: Stage) {

@@ -216,6 +216,19 @@ test "a bake ends the wait for another freeze" {
   expect controller.seconds_freezing(300, supercooled).size == 60
 }
 
+test "after a freeze that worked, a new film is frozen on the same terms as the first" {
+  mirror = each(-950, -1050, -10_000)
+  (bare, film) = (Sample { ..hot_and_dry, mirror }, Sample { ..misted, mirror })
+  var first = freshly_baked(), again = freshly_baked()
+  again.stays(:settling, 1, Sample { ..supercooled, beam: hot_and_dry.beam })
+  expect again.seconds_freezing(50, supercooled).last() == 49
+  again.stays(:settling, 3, Sample { ..misted, mirror: -41_000 })
+
+  first.stays(:settling, 1, bare)
+  again.stays(:settling, 1, bare)
+  expect again.seconds_freezing(300, film) == first.seconds_freezing(300, film)
+}
+
 test "a dark beam ends a freeze at once" {
   var controller = freshly_baked()
   expect controller.seconds_freezing(60, supercooled).last() == 59
