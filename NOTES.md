@@ -32,7 +32,7 @@ None.
 - The faults `no_thermometer`, `dark_beam` and `bake_failed` turn the cooler off, and end with a bake. That comes as soon as the sensor is back, and for the last two it's also tried every 10 minutes.
 - A bake that runs out of time gives `dark_beam` if the beam was dark in any of its seconds, and otherwise `bake_failed`. If the beam is back by then, that fault lasts one second.
 - The fault `out_of_reach` starts when the mirror has been off its setpoint or below -60 °C for 10 minutes, as with very dry air or a dead cooler. The cooler keeps trying, and the fault lasts until the mirror is back.
-- Before the first reading after a bake, that fault is held back while there's frost of at least half the target and the mirror is less than 1 °C above its setpoint. The wait is settling, and ends 30 minutes after the bake. If there's no reading by then, the fault starts if the mirror has been off its setpoint or below -60 °C for the last 5 minutes.
+- Before the first reading after a bake, that fault is held back while the film is 50% to 102% of its target, and the mirror is below -40 °C and less than 1 °C above its setpoint. The wait is settling, and ends 30 minutes after the bake. If there's no reading by then, the fault starts if the mirror has been off its setpoint or below -60 °C for the last 5 minutes.
 - A fault is part of the result, so the command still exits with 0.
 - The first reading after a break, or with a new label, is printed at once, whatever `--every` says.
 - In the summary, a cleaning gap runs from the start of a bake to the next reading or fault. Another bake in that time is part of the same gap.

@@ -487,6 +487,11 @@ test "a failed freeze and ice that coasts past its target don't delay that fault
   expect delay_of_fault("0:00 {air}\n0:00:35 {air} cooler_dead\n0:40 {air}", 6189) <= 1800
 }
 
+test "a dead cooler in mild air doesn't pass for a slow film, though it's near its setpoint" {
+  air = "-12.7124 86.83211 5"
+  expect delay_of_fault("0:00 {air}\n0:00:35 {air} cooler_dead\n0:40 {air}", 4460) < 11 * 60
+}
+
 // The rates put the failed freeze, and the film's passing its target, at every time that matters.
 test "a cooler that dies with the first ice is a fault in 30 minutes, however fast that ice grows" {
   set_time_limit(120s)

@@ -315,7 +315,9 @@ fn Machine.has_lost_patience(self, seen: Observation, setpoint: Temperature) -> 
 
   // Mist shows within 10 minutes in any air that can be measured. After that, the mirror may have
   // to stay below the lowest reading for a long while, to grow the rest of the film.
-  is_forming_frost = @evidence.label() == :frost and seen.mirror < setpoint + cooling_tolerance
+  is_forming_frost = seen.film >= certain_film
+    and @too_thick == 0
+    and seen.mirror < min(setpoint + cooling_tolerance, phase.freezing_temperature)
   @out_of_control > patience_seconds and not is_forming_frost
 }
 
