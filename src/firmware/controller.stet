@@ -300,9 +300,9 @@ fn Machine.regulate(edit self, seen: Observation) -> Drive {
     (setpoint - seen.mirror).abs() <= tracking_tolerance and seen.mirror >= lowest_reading
   @under_control = if is_controlled { tick(@under_control) } else { 0 }
   @out_of_control = if is_controlled { 0 } else { tick(@out_of_control) }
-  @is_out_of_reach = not is_controlled and (@is_out_of_reach or @has_lost_patience(seen, setpoint))
   is_too_thick = seen.film > target_film + steadiness.film_tolerance
   @too_thick = if is_too_thick { tick(@too_thick) } else { 0 }
+  @is_out_of_reach = not is_controlled and (@is_out_of_reach or @has_lost_patience(seen, setpoint))
   @thermostat.drive_toward(setpoint, seen.mirror)
 }
 
