@@ -12,13 +12,13 @@ None.
 6. A published humidity is the air's real humidity, to within the instrument's accuracy.
 7. The dry beam is only taken from a hot mirror with a level beam, at the end of a bake.
 8. A reading comes within four hours of a finished bake, with no sensor's fault in between.
-9. A sound instrument never reports a fault in weather that has been still since the last bake, with a frost point of at least -59 °C and within 25 °C of the air.
+9. A sound instrument never reports a fault in weather that has been still since its last bake began, with a frost point of at least -59 °C and within 25 °C of the air.
 10. A dead cooler, or air that's clearly too dry to measure, ends in a fault.
 11. Whatever came before, an hour of still weather within reach gives a reading.
 
 ## Other rules
 - The instrument starts with a bake. A bake ends once the mirror is at least 75 °C and the beam has been level for 5 seconds. The next is due four hours later.
-- Settling after a bake usually takes two or three minutes. It takes up to 23 minutes in warm air with a dew point near -1 °C, and about 25 with a frost point near -60 °C. A film that won't thin can cost over half an hour.
+- Settling after a bake usually takes two or three minutes. It takes up to 23 minutes in warm air with a dew point near -1 °C, and about 25 with a frost point of -59 °C. A film that won't thin can cost over half an hour.
 - One beam can't tell dirt from film, so dirt is limited to 100% a day, which can't pass for a film between two bakes.
 - A film that has been over 2% too thick for 30 minutes is baked off early, unless the fault `out_of_reach` is on.
 - Steady means 60 seconds with the film within 2% of its target and the mirror within a span of 0.1 °C. The air must also have moved by at most 0.01 °C in each of the last 10 seconds. The wait for that is settling.
@@ -31,7 +31,7 @@ None.
 - After a freeze that worked, a film that becomes doubtful is frozen again at once. But for 30 minutes, a film that's being dried above 0 °C needs an estimate below -2 °C. Otherwise ice with a frost point just below zero would be melted and frozen for ever, against rule 11.
 - The faults `no_thermometer`, `dark_beam` and `bake_failed` turn the cooler off, and end with a bake. That comes as soon as the sensor is back, and for the last two it's also tried every 10 minutes.
 - A bake that runs out of time gives `dark_beam` if the beam was dark in any of its seconds, and otherwise `bake_failed`. If the beam is back by then, that fault lasts one second.
-- The fault `out_of_reach` starts when the mirror has been off its setpoint or below -60 °C for 10 minutes, as with very dry air or a dead cooler. The cooler keeps trying, and the fault lasts until the mirror is back.
+- The fault `out_of_reach` starts when the mirror has been off its setpoint or below -60 °C for 10 minutes, as with very dry air or a dead cooler. The cooler keeps trying. The fault ends, and its 10 minutes start again, when the mirror is back or a freeze or a bake begins.
 - Before the first reading after a bake, that fault is held back while the film is 50% to 102% of its target, and the mirror is below -40 °C and less than 1 °C above its setpoint. The wait is settling, and ends 30 minutes after the bake. If there's no reading by then, the fault starts if the mirror has been off its setpoint or below -60 °C for the last 5 minutes.
 - A fault is part of the result, so the command still exits with 0.
 - The first reading after a break, or with a new label, is printed at once, whatever `--every` says.

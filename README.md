@@ -24,7 +24,7 @@ Cools a simulated mirror until mist dims a reflected beam, and holds that film s
 
 A line is either a change of state or a reading. Readings are printed once a minute unless `--every` gives other seconds. `--trace` prints each second's temperature, beam and drive instead, beside what the film really is. `--seed` changes the noise. The exit code is 1 for a mistake in the weather, 2 for a wrong option or an unreadable file, and 3 if output was lost.
 
-It measures frost points down to -60 °C. Within about 0.05 °C of that limit, noise carries the mirror in and out of range, and it may be settling for hours with neither a reading nor a fault. The worst dirt moves that edge to about -60.3 °C.
+It measures frost points down to -60 °C. Below about -54 °C the film takes over 10 minutes to form after a bake, which is settling and counts in the cleaning gap. Within about 0.05 °C of -60 °C, noise carries the mirror in and out of range, and it may be settling for hours with neither a reading nor a fault. The worst dirt moves that edge to about -60.3 °C.
 
 ## The weather
 It comes from a file or standard input, with at least two rows in order of time. `#` starts a comment. The numbers change evenly between rows, and the run lasts from the first row to the last.
@@ -59,6 +59,9 @@ The proofs stop at the firmware's samples and at those counts. They don't cover 
 
 ## What's only tested
 - That readings come at all. In a 180-day winter, which takes a few seconds to run, the instrument measures over 98% of the time. The gap from the start of a bake to the next reading is usually about 3 minutes there, and always under 10. Whatever came before, an hour of still weather with sound hardware gives a reading, if the dew point is at least -58 °C and within 25 °C of the air.
+- That a sound instrument reports no fault in still weather, if the frost point is at least -59 °C and within 25 °C of the air.
+- That air that's too dry, or a cooler that dies before the film has formed, gives `out_of_reach` within 30 minutes of the bake's end. After a reading, it takes 10 minutes out of control. A dead cooler can go unnoticed until the next bake if the air happens to hold the film in balance, as fog does.
+- That lost ice is frozen again at once, and that a freeze that was given up waits 30 minutes.
 - That the simulated mirror is really dry and clean when a bake finishes, and that four hours of the worst dirt can't pass for a film.
 - That labels match the simulated film, and that the vapor pressure is within 1% plus 0.05 Pa of the air's. The percent has the same accuracy before it's rounded. After a sudden change, either may be up to 10 seconds out of date. The tests' weather has rows as close as a second apart, and one test searches for the worst.
 - That the vapor tables follow the Magnus formulas, which is tried at every temperature that the thermometers can give.
