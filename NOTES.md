@@ -15,6 +15,9 @@ None.
 9. A sound instrument never reports a fault in weather that has been still since its last bake began, with a frost point of at least -59 °C and within 25 °C of the air.
 10. A dead cooler, or air that's clearly too dry to measure, ends in a fault.
 11. Whatever came before, an hour of still weather within reach gives a reading.
+12. In a `--csv` series, every second of the run is in exactly one row and one count, so each count's column adds up to the log's summary for the same weather and seed.
+13. A row's humidity comes only from its own period's dew and frost readings, and never from fewer than the cover asks for.
+14. The instrument runs just the same with or without `--csv`.
 
 ## Other rules
 - The instrument starts with a bake. A bake ends once the mirror is at least 75 °C and the beam has been level for 5 seconds. The next is due four hours later.
@@ -37,3 +40,6 @@ None.
 - The first reading after a break, or with a new label, is printed at once, whatever `--every` says.
 - In the summary, a cleaning gap runs from the start of a bake to the next reading or fault. Another bake in that time is part of the same gap.
 - The whole history is checked before anything is printed. Its times are under a million hours.
+- A row's `vapor_pa` and `humidity` average the readings as the log rounds them. Its `humidity_ice` starts from each second's unrounded pressure.
+- A row's dew and frost points come from its `vapor_pa` as printed, and are rounded only once.
+- For `humidity_ice`, the air is what its thermometer reads, to a thousandth of a degree. A reading of 0.000 isn't below 0 °C.
