@@ -1,0 +1,39 @@
+// One period of a regular series, which keeps only counts and sums of its seconds.
+import ./station { Second }
+import ./tally { Tally }
+import ./weather { Time }
+
+pub type Length = Int
+  where 60 <= it <= 86_400 and 86_400 % it == 0, "must be from 60 to 86400, and divide 86400"
+
+pub type Hundredths = Decimal(2)
+
+pub type Period {
+  pub readonly start: Time,
+  pub readonly length: Length,
+  pub readonly counts: Tally = Tally(),
+  air_sum: Int = 0,
+}
+
+// The period that this time is in, with no seconds yet.
+pub fn Period.around(time: Time, length: Length) -> Period {
+  Period { start: time - time % length, length }
+}
+
+pub fn Period.end(self) -> Int { @start + @length }
+
+pub fn Period.add(edit self, second: Second) {
+  @counts.count(second.output.status)
+  @air_sum += second.sample.air
+}
+
+pub fn Period.air_celsius(self) -> Hundredths {
+  Hundredths.units(divide_rounded(@air_sum, 10 * @counts.seconds()))
+}
+
+// Halves round away from zero.
+fn divide_rounded(total: Int, divisor: Int) -> Int {
+  require divisor > 0
+
+  total.sign() * ((total.abs() + divisor / 2) / divisor)
+}
