@@ -6,6 +6,12 @@ import ./weather { Time }
 pub type Length = Int
   where 60 <= it <= 86_400 and 86_400 % it == 0, "must be from 60 to 86400, and divide 86400"
 
+// The percent of a period that has to be good seconds.
+pub type Cover = Int where 1 <= it <= 100
+
+// Either there were enough good seconds, or this is what took the most of the period.
+pub type Flag = ok | partial | fault | cleaning | doubtful | settling
+
 pub type Hundredths = Decimal(2)
 
 pub type Period {
@@ -29,6 +35,19 @@ pub fn Period.add(edit self, second: Second) {
 
 pub fn Period.air_celsius(self) -> Hundredths {
   Hundredths.units(divide_rounded(@air_sum, 10 * @counts.seconds()))
+}
+
+fn Period.good_seconds(self) -> Int { @counts.dew + @counts.frost }
+
+pub fn Period.flag(self, cover: Cover) -> Flag {
+  if 100 * @good_seconds() >= cover * @length { return :ok }
+
+  outside = @length - @counts.seconds()
+  most = max(max(outside, @counts.fault), max(@counts.cleaning, @counts.doubtful))
+  if @counts.settling > most { return :settling }
+  if outside == most { return :partial }
+  if @counts.fault == most { return :fault }
+  if @counts.cleaning == most { :cleaning } else { :doubtful }
 }
 
 // Halves round away from zero.

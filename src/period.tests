@@ -1,6 +1,6 @@
 import ./firmware/controller { Output }
 import ./firmware/device { Sample, Temperature }
-import ./firmware/status { Status }
+import ./firmware/status { Reading, Status }
 import ./weather { Conditions }
 
 // Some seconds in a row that are all alike.
@@ -43,4 +43,38 @@ test "the air is rounded once, with halves away from zero, and zero has no sign"
 
   period = period_of([Spell { seconds: 1, air: first }, Spell { seconds: 1, air: second }])
   expect period.air_celsius().text() == text
+}
+
+const dew = Status.measuring(Reading(:dew, 5000, 10_000))
+const frost = Status.measuring(Reading(:frost, -20_000, -20_000))
+const doubtful = Status.measuring(Reading(:doubtful, -250, 0))
+
+test "dew and frost together have to cover the whole period's share, to the second" {
+  (cover, needed) = each((1, 6), (50, 300), (75, 450), (100, 600))
+  good = each(needed - 1, needed)
+  period =
+    period_of([Spell { seconds: 2, status: dew }, Spell { seconds: good - 2, status: frost }])
+  expect period.flag(cover) == if good == needed { :ok } else { :partial }
+}
+
+test "the flag names what took the most seconds, and a tie goes to the first in the list" {
+  // Each of these shares out the 500 seconds that aren't good. Any that are left are partial.
+  (fault, cleaning, doubt, settling, flag) = each(
+    (100, 100, 100, 100, Flag.partial),
+    (101, 100, 100, 100, :fault),
+    (125, 125, 125, 125, :fault),
+    (124, 125, 125, 125, :cleaning),
+    (124, 124, 125, 125, :doubtful),
+    (124, 124, 124, 125, :settling),
+  )
+
+  period = period_of([
+    Spell { seconds: settling, status: :settling },
+    Spell { seconds: doubt, status: doubtful },
+    Spell { seconds: cleaning, status: :cleaning },
+    Spell { seconds: fault, status: :fault(:out_of_reach) },
+    Spell { seconds: 100, status: frost },
+  ])
+
+  expect period.flag(50) == flag
 }
