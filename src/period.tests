@@ -55,6 +55,7 @@ test "dew and frost together have to cover the whole period's share, to the seco
   period =
     period_of([Spell { seconds: 2, status: dew }, Spell { seconds: good - 2, status: frost }])
   expect period.flag(cover) == if good == needed { :ok } else { :partial }
+  expect (period.humidity(cover) is not none) == (good == needed)
 }
 
 test "the flag names what took the most seconds, and a tie goes to the first in the list" {
@@ -77,4 +78,16 @@ test "the flag names what took the most seconds, and a tie goes to the first in 
   ])
 
   expect period.flag(50) == flag
+}
+
+test "only the dew and frost seconds go into the humidity" {
+  period = period_of([
+    Spell { seconds: 100, status: doubtful, air: 3000 },
+    Spell { seconds: 300, status: frost, air: -20_000 },
+    Spell { seconds: 200, status: :settling, air: 3000 },
+  ])
+
+  average = period.humidity(50) else panic("half of it is good")
+  expect average.pascals == 103.261 and average.percent == 82.0
+  expect average.percent_over_ice == 100.0
 }

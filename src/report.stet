@@ -1,4 +1,5 @@
 // The text that the command prints.
+import ./decimals { Tenths, Thousandths }
 import ./firmware/device { Temperature, full_drive }
 import ./firmware/status { Reading, Status }
 import ./mirror { Mirror }
@@ -7,9 +8,6 @@ import ./tally { Tally }
 import ./weather { Time }
 
 pub type Interval = Int where it >= 1
-
-type Tenths = Decimal(1)
-type Thousandths = Decimal(3)
 
 pub const log_heading = "#     time  what      mirror_c   vapor_pa  humidity\n"
 pub const trace_heading = "#     time  mirror_c     beam  drive  real_film  state\n"
@@ -53,7 +51,7 @@ fn state_name(state: Status) -> Text {
 fn reading_text(reading: Reading) -> Text {
   var pascals = "-", percent = "-"
   if reading.humidity is some(humidity) {
-    pascals = Thousandths.units((humidity.pressure + 500) / 1000).text()
+    pascals = Thousandths.units(humidity.millipascals()).text()
     percent = "{Tenths.units(humidity.per_mille)}%"
   }
 

@@ -17,6 +17,9 @@ pub data Humidity {
   per_mille: Int,  // This is relative to saturation over water, at the air's temperature.
 }
 
+// The pressure as it's printed.
+pub fn Humidity.millipascals(self) -> Int { (@pressure + 500) / 1000 }
+
 // Dew goes by the water curve and frost by the ice curve. The percent is that pressure over the
 // water curve's for the air, to the nearest tenth.
 pub spec fn has_right_humidity(reading: Reading, air: Temperature) -> Bool {
