@@ -1,11 +1,14 @@
 // Averages the humidity of some readings, each with equal weight.
-import ./decimals { Tenths, Thousandths, divide_rounded }
+import ./decimals { Hundredths, Tenths, Thousandths, divide_rounded }
 import ./firmware/device { Temperature }
 import ./firmware/status { Humidity }
 import ./firmware/vapor
 
 // Saturation over ice is added up in this many parts, so that only the mean's rounding shows.
 const parts_per_mille: i128 = 1_000_000_000_000_000
+
+// Water and ice hold this much vapor at 0 degrees.
+const melting_pascals: Thousandths = 611.2
 
 pub type Sums {
   pub readonly seconds: Size = 0,
@@ -45,4 +48,23 @@ pub fn Sums.means(self) -> Means {
       Tenths.units(divide_rounded(parts, parts_per_mille * @seconds))
     }),
   }
+}
+
+pub fn Means.dew_point(self) -> Hundredths {
+  pressure = @pascals.units * 1000
+  floor = vapor.dew_point(pressure)
+  round_point(floor, is_exact: vapor.over_water(floor) == pressure)
+}
+
+pub fn Means.frost_point(self) -> Hundredths? {
+  if @pascals >= melting_pascals { return none }
+  pressure = @pascals.units * 1000
+  floor = vapor.frost_point(pressure)
+  round_point(floor, is_exact: vapor.over_ice(floor) == pressure)
+}
+
+// The firmware rounds a point down to a thousandth. Rounding that again would take -1.0047 by way
+// of -1.005 to -1.01, so an inexact one is taken from the middle of its thousandth.
+fn round_point(floor: Temperature, is_exact: Bool) -> Hundredths {
+  Hundredths.units(divide_rounded(if is_exact { 2 * floor } else { 2 * floor + 1 }, 20))
 }

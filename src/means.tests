@@ -43,3 +43,42 @@ test "one second of air that isn't below zero leaves no percent over ice" {
   expect means_of([zero, cold]).percent_over_ice is none
   expect means_of([cold, zero]).percent_over_ice is none
 }
+
+fn with_pascals(pascals: Thousandths) -> Means {
+  Means { pascals, percent: 0, percent_over_ice: none }
+}
+
+test "there's a frost point only under 611.2 Pa" {
+  expect with_pascals(611.2).dew_point() == 0 and with_pascals(611.2).frost_point() is none
+  expect with_pascals(611.199).frost_point()?.text() == "0.00"
+}
+
+test "a point of exactly a half rounds away from zero" {
+  expect vapor.over_water(-27_125) == 66_869_000 and with_pascals(66.869).dew_point() == -27.13
+}
+
+// A curve is straight for each quarter of a degree. This is in 250ths of a micropascal, since the
+// firmware's whole ones would show a half at 944.373 Pa, whose dew point is 6.15499999.
+fn exactly(curve: fn(Temperature) -> Pressure, at: Temperature) -> Int {
+  past = at.floor_mod(250)
+  curve(at - past) * (250 - past) + curve(at - past + 250) * past
+}
+
+// The pressure lies between the curve's at the two halves around the point. It can only be equal to
+// the one that's nearer zero.
+fn is_nearest(point: Hundredths, pascals: Thousandths, curve: fn(Temperature) -> Pressure) -> Bool {
+  (low, high) = (exactly(curve, point.units * 10 - 5), exactly(curve, point.units * 10 + 5))
+  pressure = pascals.units * 1000 * 250
+  (low < pressure or (low == pressure and point > 0))
+    and (pressure < high or (pressure == high and point < 0))
+}
+
+test "at every pressure up to 1,300 Pa, each point is the nearest hundredth on its curve" {
+  for millipascals in 1000..=1_300_000 {
+    average = with_pascals(Thousandths.units(millipascals))
+    expect is_nearest(average.dew_point(), average.pascals, vapor.over_water)
+    if average.frost_point() is some(point) {
+      expect is_nearest(point, average.pascals, vapor.over_ice)
+    }
+  }
+}
