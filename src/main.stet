@@ -2,26 +2,46 @@
 import cli
 import io
 import system
+import ./period
 import ./report
+import ./series
 import ./station
 import ./weather
+
+const default_interval = 60
+const default_cover = 50
 
 // Runs a simulated chilled mirror hygrometer through the weather in FILE, or on standard input.
 // Each line has a time (H:MM), the air's temperature (Celsius), its humidity (percent) and how fast
 // dirt gathers (percent a day), as in "6:00 -12.5 80 5".
 data Options {
   file: cli.FileOrDash?,
-  interval: report.Interval = 60,  // seconds between printed readings
-  is_tracing: Bool,                // print each second's signals, in place of the readings
-  seed: u64 = 1,                   // chooses the sensors' noise, and when supercooled water freezes
+  interval: report.Interval?,  // seconds between printed readings (60 by default)
+  is_tracing: Bool,            // print each second's signals, in place of the readings
+  length: period.Length?,      // print a CSV row for each period (60 to 86400, dividing 86400)
+  cover: period.Cover?,        // how much of a period has to be dew or frost (50 by default)
+  seed: u64 = 1,               // chooses the sensors' noise, and when supercooled water freezes
 }
+  where cover is none or length is not none, "--cover needs --csv",
+    length is none or (interval is none and not is_tracing),
+    "--csv can't be used with --every or --trace"
 
 Options is cli.Cli {
-  file as "FILE", interval as "--every SECONDS", is_tracing as "--trace"
+  file as "FILE",
+  interval as "--every SECONDS",
+  is_tracing as "--trace",
+  length as "--csv SECONDS",
+  cover as "--cover PERCENT"
 }
 
 fn print_run(history: weather.History, options: Options, print: fn([u8]) fails io.Error) {
-  var logbook = report.Logbook(options.interval)
+  if options.length is some(length) {
+    cover = options.cover else default_cover
+    print(report.csv_heading)
+    return series.run(history, options.seed, length, row => print(report.csv_row(row, cover)))
+  }
+
+  var logbook = report.Logbook(options.interval else default_interval)
   print(if options.is_tracing { report.trace_heading } else { report.log_heading })
   totals = station.run(history, options.seed, (second, rig) => {
     if options.is_tracing {

@@ -203,3 +203,112 @@ test "a freeze that was given up waits 30 minutes" with scenarios {
     # cleaning gaps: 1, the longest 246 s
     """)
 }
+
+fn expect_series(options: Str, input: Str, rows: Str) {
+  heading = "start,air_c,vapor_pa,dew_point_c,frost_point_c,humidity,humidity_ice,flag,"
+    + "dew_s,frost_s,doubtful_s,settling_s,cleaning_s,fault_s"
+  with_tool(() => {
+    expect run_command(options, input: input)
+      == CommandResult { exit_code: 0, stdout: "{heading}\n{rows}\n" }
+  })
+}
+
+test "a row for each hour, with the run's first and last flagged as partial" with scenarios {
+  expect_series(
+    "--csv 3600",
+    "5:50 -12 80 5\n8:10 -15 73 5",
+    """
+      5:00:00,-12.11,,,,,,partial,0,472,0,114,14,0
+      6:00:00,-12.86,178.385,-15.88,-14.17,78.0,88.6,ok,0,3600,0,0,0,0
+      7:00:00,-14.14,154.514,-17.60,-15.73,75.0,86.3,ok,0,3600,0,0,0,0
+      8:00:00,-14.89,,,,,,partial,0,600,0,0,0,0
+      """,
+  )
+}
+
+test "an hour that's mostly doubtful has no humidity" with scenarios {
+  expect_series(
+    "--csv 3600",
+    "1:00 3 92 2\n4:00 -0.5 88 2",
+    """
+      1:00:00,2.42,663.068,1.13,,91.3,,ok,3475,0,0,113,12,0
+      2:00:00,1.25,,,,,,doubtful,974,0,2626,0,0,0
+      3:00:00,0.08,540.344,-1.69,-1.49,88.5,,ok,0,2929,306,365,0,0
+      """,
+  )
+}
+
+test "dew and frost readings are averaged together" with scenarios {
+  expect_series(
+    "--csv 21600",
+    "0:00 4 92 2\n6:00 -3 86 2",
+    """
+      0:00:00,0.50,566.990,-1.03,-0.91,88.9,,ok,7343,10506,3056,660,35,0
+      """,
+  )
+}
+
+test "a period that's mostly a fault is flagged, and half of one is enough for a mean"
+    with scenarios {
+  input = "0:05 -20 71 5 thermometer_dead\n0:15 -20 71 5\n0:25 -20 71 5"
+  expect_series("--csv 600", input, """
+    0:00:00,-20.00,,,,,,partial,0,0,0,0,0,300
+    0:10:00,-20.00,,,,,,fault,0,165,0,119,16,300
+    0:20:00,-20.00,89.438,-23.91,-21.49,71.0,86.6,ok,0,300,0,0,0,0
+    """)
+}
+
+test "days start at multiples of 24 hours, and the air may be over saturation for ice"
+    with scenarios {
+  expect_series(
+    "--csv 86400",
+    "24:00 -20 100 5\n60:00 -30 100 5",
+    """
+      24:00:00,-23.33,95.346,-23.19,-20.83,100.0,126.1,ok,0,85521,0,698,181,0
+      48:00:00,-28.33,,,,,,partial,0,42721,0,377,102,0
+      """,
+  )
+}
+
+test "a larger cover refuses a period that half would have let through" with scenarios {
+  expect_series(
+    "--csv 600 --cover 75",
+    "0:00 -55 54 5\n0:30 -55 54 5",
+    """
+      0:00:00,-55.00,,,,,,settling,0,0,0,576,24,0
+      0:10:00,-55.00,,,,,,settling,0,365,0,235,0,0
+      0:20:00,-55.00,1.913,-59.95,-55.70,54.1,91.4,ok,0,600,0,0,0,0
+      """,
+  )
+}
+
+test "a mistake in the series' options exits with 2, and names the option" with scenarios {
+  (options, name) = each(
+    ("--csv 7000", "--csv"),
+    ("--csv 0", "--csv"),
+    ("--csv -60", "--csv"),
+    ("--csv 54", "--csv"),
+    ("--csv 172800", "--csv"),
+    ("--csv 60.0", "--csv"),
+    ("--csv 99999999999999999999", "--csv"),
+    ("--csv", "--csv"),
+    ("--csv 60 --cover 0", "--cover"),
+    ("--csv 60 --cover 101", "--cover"),
+    ("--csv 60 --cover 50.5", "--cover"),
+    ("--cover 50", "--cover"),
+    ("--csv 3600 --every 60", "--every"),
+    ("--trace --csv 3600", "--trace"),
+  )
+
+  with_tool(() => {
+    refused = run_command(options, input: "0:00 -20 70 5\n1:00 -20 70 5\n")
+    expect refused.exit_code == 2 and refused.stdout == "" and refused.stderr.contains(name)
+  })
+}
+
+test "bad weather exits with 1 before the series' header" with scenarios {
+  with_tool(() => {
+    refused = run_command("--csv 60", input: "{mild}0:04 10 70 0")
+    expect refused.exit_code == 1 and refused.stdout == ""
+  })
+}

@@ -3,6 +3,8 @@ import ./decimals { Tenths, Thousandths }
 import ./firmware/device { Temperature, full_drive }
 import ./firmware/status { Reading, Status }
 import ./mirror { Mirror }
+import ./means { Means }
+import ./period { Cover, Period }
 import ./station { Second }
 import ./tally { Tally }
 import ./weather { Time }
@@ -11,6 +13,9 @@ pub type Interval = Int where it >= 1
 
 pub const log_heading = "#     time  what      mirror_c   vapor_pa  humidity\n"
 pub const trace_heading = "#     time  mirror_c     beam  drive  real_film  state\n"
+
+pub const csv_heading = "start,air_c,vapor_pa,dew_point_c,frost_point_c,humidity,humidity_ice,flag,"
+  + "dew_s,frost_s,doubtful_s,settling_s,cleaning_s,fault_s\n"
 
 // The usual output, which has a line for each change of state, and the readings.
 pub type Logbook { interval: Interval, previous: Status? = none, last_reading: Time = 0 }
@@ -75,8 +80,24 @@ pub fn summary(totals: Tally) -> Text {
     + "# cleaning gaps: {totals.gaps}, the longest {totals.longest_gap} s\n"
 }
 
+pub fn csv_row(row: Period, cover: Cover) -> Text {
+  humidity = row.humidity(cover).map(humidity_columns) else ",,,,"
+  counts = row.counts
+  "{time_text(row.start)},{row.air_celsius()},{humidity},{row.flag(cover).name},"
+    + "{counts.dew},{counts.frost},{counts.doubtful},"
+    + "{counts.settling},{counts.cleaning},{counts.fault}\n"
+}
+
+fn humidity_columns(average: Means) -> Text {
+  frost_point = average.frost_point()?.text() else ""
+  over_ice = average.percent_over_ice?.text() else ""
+  "{average.pascals},{average.dew_point()},{frost_point},{average.percent},{over_ice}"
+}
+
 fn degrees(temperature: Temperature) -> Text { Thousandths.units(temperature).text().pad_start(8) }
 
-fn clock(time: Time) -> Text {
-  "{time / 3600}:{(time / 60 % 60).zero_pad(2)}:{(time % 60).zero_pad(2)}".pad_start(10)
+fn clock(time: Time) -> Text { time_text(time).pad_start(10) }
+
+fn time_text(time: Time) -> Text {
+  "{time / 3600}:{(time / 60 % 60).zero_pad(2)}:{(time % 60).zero_pad(2)}"
 }

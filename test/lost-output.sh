@@ -7,9 +7,14 @@ if [ ! -w /dev/full ]; then
   exit 0
 fi
 
-code=0
-printf '0:00 10 70 0\n0:05 10 70 0\n' | "$PROGRAM" > /dev/full 2> errors || code=$?
-if [ "$code" -ne 3 ] || ! grep -q '^hygrometer: the output is incomplete' errors; then
-  echo "expected exit code 3 and a message, but got $code: $(cat errors)"
-  exit 1
-fi
+expect_loss() {
+  code=0
+  printf '0:00 10 70 0\n0:05 10 70 0\n' | "$PROGRAM" "$@" > /dev/full 2> errors || code=$?
+  if [ "$code" -ne 3 ] || ! grep -q '^hygrometer: the output is incomplete' errors; then
+    echo "expected exit code 3 and a message, but got $code: $(cat errors)"
+    exit 1
+  fi
+}
+
+expect_loss
+expect_loss --csv 60
