@@ -1,5 +1,7 @@
 // These tests run the real main on a simulated machine.
+import random
 import server/scenarios { CommandResult, run_command }
+import ./series_model
 
 const mild = "0:00 10 70 0\n0:05 10 70 0\n"
 
@@ -310,5 +312,54 @@ test "bad weather exits with 1 before the series' header" with scenarios {
   with_tool(() => {
     refused = run_command("--csv 60", input: "{mild}0:04 10 70 0")
     expect refused.exit_code == 1 and refused.stdout == ""
+  })
+}
+
+// A few hours that start at any second. The air is often near zero, where the film is doubtful.
+fn drawn_weather(edit rng: random.Rng) -> Text {
+  var text = "", time = rng.below(200_000)
+  usual_air = if rng.chance(0.4) { 0.0 } else { -60.0 + 100.0 * rng.float() }
+  for _ in 0..rng.between(2, 5) {
+    clock = "{time / 3600}:{(time / 60 % 60).zero_pad(2)}:{(time % 60).zero_pad(2)}"
+    air = (usual_air - 2.0 + 4.0 * rng.float()).to_fixed(2)
+    mishap = if rng.chance(0.15) { rng.choice(weather.Mishap.all)?.name } else { none }
+    text += "{clock} {air} {rng.between(80, 100)} {rng.between(0, 100)} {mishap else ""}\n"
+    time += rng.between(1, 4000)
+  }
+
+  text
+}
+
+// The counts that end each row, added up and put in the words of the log's summary.
+fn summary_of(rows: [Str]) -> Text {
+  var totals = [0; 6]
+  for row in rows {
+    for index, cell in row.split(',').list()[8..] {
+      totals[index] += cell.to_int() else panic("a count")
+    }
+  }
+
+  [dew, frost, doubtful, settling, cleaning, fault] = totals
+  "# {totals.sum()} s: {dew + frost + doubtful} measuring, {settling} settling, "
+    + "{cleaning} cleaning, {fault} fault\n"
+    + "# measuring: {dew} s dew, {frost} s frost, {doubtful} s doubtful\n"
+}
+
+test "the series matches a slow model, and its counts add up to the log's summary" with scenarios {
+  set_time_limit(120s)
+  with_tool(() => {
+    var rng = random.new(1), flags = Set<Text>()
+    for _ in 0..200 {
+      (input, seed) = (drawn_weather(edit rng), rng.next())
+      length = rng.choice([60, 64, 75, 600, 675, 3600, 86_400]) else panic("there are seven")
+      cover = rng.choice([1, 50, 100, rng.between(1, 100)]) else panic("there are four")
+      printed = run_command("--csv {length} --cover {cover} --seed {seed}", input: input).stdout
+      rows = printed.lines()[1..]
+      expect rows.join("\n") == series_model.rows(input, seed, length, cover).join("\n")
+      expect run_command("--seed {seed}", input: input).stdout.contains(summary_of(rows))
+      for row in rows { flags.add(row.split(',').list()[7]) }
+    }
+
+    expect flags.size == 6
   })
 }
