@@ -29,3 +29,30 @@ awk '
 
   END { exit failed || !(dew && frost && doubtful && totals == 2) }
 ' out
+
+# The same winter as a series, in the shortest periods and the longest.
+for period in 60 86400; do
+  "$PROGRAM" winter --csv "$period" > series
+
+  awk -F , -v period="$period" '
+    function check(holds, what) { if (!holds) { print "expected " what ": " $0; exit 1 } }
+
+    NR > 1 {
+      split($1, clock, ":")
+      check(clock[1] * 3600 + clock[2] * 60 + clock[3] == (NR - 2) * period, "the next period")
+      check($9 + $10 + $11 + $12 + $13 + $14 == period, "every second once")
+      check(($8 == "ok") == (2 * ($9 + $10) >= period), "ok just when half is good")
+      if ($8 == "ok") check($6 >= 74.5 && $6 <= 75.5, "75% humidity")
+      else check($3 $4 $5 $6 $7 == "", "no humidity")
+      for (column = 9; column <= 14; column++) sum[column] += $column
+    }
+
+    END {
+      printf "# %d s: %d measuring, %d settling, %d cleaning, %d fault\n",
+        (NR - 1) * period, sum[9] + sum[10] + sum[11], sum[12], sum[13], sum[14]
+      printf "# measuring: %d s dew, %d s frost, %d s doubtful\n", sum[9], sum[10], sum[11]
+    }
+  ' series > totals || { cat totals; exit 1; }
+
+  tail -n 3 out | head -n 2 | diff - totals
+done
