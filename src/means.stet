@@ -12,9 +12,9 @@ const melting_pascals: Thousandths = 611.2
 
 pub type Sums {
   pub readonly seconds: Size = 0,
-  millipascals: Int = 0,
-  per_mille: Int = 0,
-  parts_over_ice: i128? = 0,  // This is none once the air hasn't been below zero.
+  pub readonly millipascals: Int = 0,
+  pub readonly per_mille: Int = 0,
+  pub readonly parts_over_ice: i128? = 0,  // This is none once the air hasn't been below zero.
 }
 
 pub data Means { pascals: Thousandths, percent: Tenths, percent_over_ice: Tenths? }
