@@ -26,6 +26,36 @@ A line is either a change of state or a reading. Readings are printed once a min
 
 It measures frost points down to -60 °C. Below about -54 °C the film takes over 10 minutes to form after a bake, which is settling and counts in the cleaning gap. Within about 0.05 °C of -60 °C, noise carries the mirror in and out of range, and it may be settling for hours with neither a reading nor a fault. The worst dirt moves that edge to about -60.3 °C.
 
+## A regular series
+`--csv SECONDS` prints a header and one row for each period, in place of the log and its summary. SECONDS is a whole number from 60 to 86400 that divides 86400. It can't be used with `--every` or `--trace`.
+
+    tmp/hygrometer examples/cold-snap.txt --csv 3600
+
+```text
+start,air_c,vapor_pa,dew_point_c,frost_point_c,humidity,humidity_ice,flag,dew_s,frost_s,doubtful_s,settling_s,cleaning_s,fault_s
+0:00:00,3.42,714.360,2.17,,91.7,,ok,3476,0,0,112,12,0
+1:00:00,2.25,653.956,0.94,,91.0,,ok,3600,0,0,0,0,0
+2:00:00,1.08,,,,,,doubtful,581,0,3019,0,0,0
+3:00:00,-0.08,541.317,-1.66,-1.47,89.6,,ok,0,3084,149,367,0,0
+...
+```
+
+Periods start at multiples of SECONDS from 0:00, and include their start but not their end. Each one that has any of the run gets a row. A good second is one with a `dew` or `frost` reading. **A humidity mean covers only the good seconds,** each with equal weight, so it says nothing of the rest of the period.
+
+| Column | Holds |
+|-|-|
+| `start` | `H:MM:SS`, where the hours go on past 24 |
+| `air_c` | the mean of the air's thermometer over all the run's seconds in the period, good or not |
+| `vapor_pa` | the mean of the pressures that `--every 1` would print |
+| `dew_point_c` | where water is in balance with `vapor_pa`, whatever the film was |
+| `frost_point_c` | the same for ice, and empty unless `vapor_pa` is under 611.2 |
+| `humidity` | the mean of the percents that `--every 1` would print, which are relative to water |
+| `humidity_ice` | the mean percent of saturation over ice, at each second's air temperature. It may be over 100, and is empty unless the air was below 0 °C in every good second |
+| `flag` | `ok`, or why the five humidity columns are empty |
+| `dew_s`, `frost_s`, `doubtful_s`, `settling_s`, `cleaning_s`, `fault_s` | the seconds with each label or state. Each column adds up to the log's summary |
+
+The flag is `ok` if good seconds make up at least 50% of the whole period, even where the run covers only part of it. `--cover PERCENT` sets another share, from 1 to 100, and needs `--csv`. Otherwise the flag says what took the most seconds: `partial` (before or after the run), `fault`, `cleaning`, `doubtful` or `settling`. A tie goes to the first of those. Halves round away from zero.
+
 ## The weather
 It comes from a file or standard input, with at least two rows in order of time. `#` starts a comment. The numbers change evenly between rows, and the run lasts from the first row to the last.
 
@@ -38,7 +68,7 @@ It comes from a file or standard input, with at least two rows in order of time.
 | mishap (optional) | `beam_blocked`, `cooler_dead` or `thermometer_dead`, until the next row |
 
 ## The code
-src/firmware is the instrument, starting from controller.stet. It runs in fixed point, and sees only two thermometers and the beam. src/mirror.stet simulates the hardware, and src/station.stet joins the two.
+src/firmware is the instrument, starting from controller.stet. It runs in fixed point, and sees only two thermometers and the beam. src/mirror.stet simulates the hardware, and src/station.stet joins the two. src/series.stet cuts a run into periods for `--csv`.
 
 ## What's proved
 For any signals at all from the sensors:
@@ -55,7 +85,13 @@ For any run that reaches the end of its history:
 - The firmware is stepped once for each second. The counts of measuring, settling, cleaning and fault are the numbers of seconds for which it gave those states, and add up to the history's length. The counts of dew, frost and doubtful are those of its labels.
 - Each of those seconds reaches `station.show` once, in order, with its own time and just what the firmware gave. The way from there to the printed line is only tested.
 
-The proofs stop at the firmware's samples and at those counts. They don't cover what's really on the mirror, what's in the vapor tables, or the printed text.
+For the seconds that are handed to a series:
+- Each goes to exactly one period, the one that its time is in, and to the count for its label or state. No period is skipped or repeated.
+- A period has a humidity, and the flag `ok`, just when its dew and frost seconds make up the cover's share of its whole length. Any other flag names what took the most seconds, with ties in the order above.
+- Its pressure and percent are the rounded means of its own dew and frost readings, and its air is that of all its seconds. It has a percent over ice just when it has a humidity and the air was below 0 °C in each of those readings.
+- Handing the run's seconds to the series, and its periods to the printed rows, is only tested.
+
+The proofs stop at the firmware's samples and at those counts and means. They don't cover what's really on the mirror, what's in the vapor tables, or the printed text.
 
 ## What's only tested
 - That readings come at all. In a 180-day winter, which takes a few seconds to run, the instrument measures over 98% of the time. The gap from the start of a bake to the next reading is usually about 3 minutes there, and always under 10. Whatever came before, an hour of still weather with sound hardware gives a reading, if the dew point is at least -58 °C and within 25 °C of the air.
@@ -66,4 +102,5 @@ The proofs stop at the firmware's samples and at those counts. They don't cover 
 - That labels match the simulated film, and that the vapor pressure is within 1% plus 0.05 Pa of the air's. The percent has the same accuracy before it's rounded. After a sudden change, either may be up to 10 seconds out of date. The tests' weather has rows as close as a second apart, and one test searches for the worst.
 - That the vapor tables follow the Magnus formulas, which is tried at every temperature that the thermometers can give.
 - That a reading waits for the mirror to follow its setpoint and for the film to be in balance, when a freeze or an early bake is forced, and when a fault starts, ends or is retried.
+- A row's dew point, frost point and percent over ice. Whole rows are compared with a slow model in drawn weather, and their counts with the log's summary, there and in the 180-day winter.
 - Reading the weather, the simulation, the count and length of cleaning gaps, and the printing.
