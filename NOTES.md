@@ -1,7 +1,7 @@
 # Notes
 
 ## Open questions
-None.
+- Should `--bake-every` replace the bake that's due four hours after the last? The ticket doesn't say, and rules 6, 8 and 11 depend on that bake, so it stays. Above 14400, that means bakes between the clock's times.
 
 ## Rules that always hold
 1. A reading is published only after both film and temperature have stayed steady for the required time.
@@ -18,9 +18,11 @@ None.
 12. In a `--csv` series, every second of the run is in exactly one row and one count, so each count's column adds up to the log's summary for the same weather and seed.
 13. A row's humidity comes only from its own period's dew and frost readings, and never from fewer than the cover asks for.
 14. The instrument runs just the same with or without `--csv`.
+15. With `--bake-every`, a bake begins at every multiple of its seconds from 0:00 that isn't passed over, however long the run. Without it, the clock has no effect on the instrument.
 
 ## Other rules
-- The instrument starts with a bake. A bake ends once the mirror is at least 75 °C and the beam has been level for 5 seconds. The next is due four hours later.
+- The instrument starts with a bake. A bake ends once the mirror is at least 75 °C and the beam has been level for 5 seconds. The next is due four hours later, unless one of `--bake-every`'s times comes first.
+- One of those times is passed over, and not made up, if a bake is under way or finished less than 30 minutes before, or during `no_thermometer`, `dark_beam` or `bake_failed`. That includes a fault that starts in that very second.
 - Settling after a bake usually takes two or three minutes. It takes up to 23 minutes in warm air with a dew point near -1 °C, and about 25 with a frost point of -59 °C. A film that won't thin can cost over half an hour.
 - One beam can't tell dirt from film, so dirt is limited to 100% a day, which can't pass for a film between two bakes.
 - A film that has been over 2% too thick for 30 minutes is baked off early, unless the fault `out_of_reach` is on.
