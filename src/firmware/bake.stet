@@ -11,6 +11,9 @@ pub const longest_seconds = 90
 // In this time even the fastest dirt stays below `observation.certain_film`.
 pub const interval_seconds = 4 * 3600
 
+// The clock's call for a bake is passed over until this long after the last one finished.
+pub const spacing_seconds = 30 * 60
+
 const hot_enough = 75_000
 const plateau_seconds = 5
 const plateau_counts = 200

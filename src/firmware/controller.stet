@@ -1,4 +1,5 @@
-// The firmware's state machine. It's stepped once a second, and knows only what its samples say.
+// The firmware's state machine. It's stepped once a second, and knows only what its samples say
+// and whether the station's clock calls for a bake.
 must not panic
 
 import ./air { Air, has_stayed_calm }
@@ -110,7 +111,7 @@ pub fn Controller.new() -> Controller {
   Controller {}
 }
 
-pub fn Controller.step(edit self, sample: Sample) -> Output {
+pub fn Controller.step(edit self, sample: Sample, is_bake_time: Bool = false) -> Output {
   claim never allocates
   claim @journal == old @journal + [Entry { sample, status: result.status }]
   claim @past() == (old self).past() + [observation.from_sample(sample, (old self).dry_beam())]
@@ -172,19 +173,19 @@ pub fn Controller.step(edit self, sample: Sample) -> Output {
     result.drive == 0 and result.status is :fault(:no_thermometer)
   }
 
-  output = @machine.step(sample)
+  output = @machine.step(sample, is_bake_time)
   @journal = proof_only(@journal + [Entry { sample, status: output.status }])
   output
 }
 
-fn Machine.step(edit self, sample: Sample) -> Output {
+fn Machine.step(edit self, sample: Sample, is_bake_time: Bool) -> Output {
   second = observation.from_sample(sample, @dry_beam)
   @window.observe(second)
   @evidence.observe(second)
   @air.observe(sample.air)
   @regulator.observe(second, @evidence.label())
 
-  @change_stage(sample, second)
+  @change_stage(sample, second, is_bake_time)
   output = @act(sample, second)
   if output.status is :measuring(_) { @has_measured = true }
   @in_stage = tick(@in_stage)
@@ -195,10 +196,11 @@ fn Machine.step(edit self, sample: Sample) -> Output {
   output
 }
 
-fn Machine.change_stage(edit self, sample: Sample, second: Observation?) {
+fn Machine.change_stage(edit self, sample: Sample, second: Observation?, is_bake_time: Bool) {
   mirror = sample.mirror else return @enter(:resting(:no_thermometer))
   is_dark = sample.beam < dimmest_beam
   if is_dark { @since_dark = 0 }
+  is_called_to_bake = is_bake_time and @since_bake >= bake.spacing_seconds
   match @stage {
     :baking(so_far) => {
       progress = so_far.after(mirror, sample.beam)
@@ -219,7 +221,7 @@ fn Machine.change_stage(edit self, sample: Sample, second: Observation?) {
     :regulating => {
       if is_dark {
         @enter(:resting(:dark_beam))
-      } else if @since_bake >= bake.interval_seconds or @is_overgrown() {
+      } else if is_called_to_bake or @since_bake >= bake.interval_seconds or @is_overgrown() {
         @enter(:baking(Bake()))
       } else if second is some(seen) and @should_freeze(seen) {
         @enter(:freezing)
@@ -228,6 +230,8 @@ fn Machine.change_stage(edit self, sample: Sample, second: Observation?) {
     :freezing => {
       if is_dark {
         @enter(:resting(:dark_beam))
+      } else if is_called_to_bake {
+        @enter(:baking(Bake()))
       } else if @evidence.label() == :frost or @in_stage >= longest_freeze_seconds {
         @since_freeze = 0
         if @evidence.label() != :frost { @since_failed_freeze = 0 }

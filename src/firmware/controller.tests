@@ -234,3 +234,72 @@ test "a dark beam ends a freeze at once" {
   expect controller.seconds_freezing(60, supercooled).last() == 59
   expect controller.step(dark) == Output { drive: 0, status: :fault(:dark_beam) }
 }
+
+// A second in which the clock calls for a bake.
+fn Controller.at_bake_time(edit self, sample: Sample) -> Status {
+  @step(sample, is_bake_time: true).status
+}
+
+test "the clock starts a bake at once, while measuring, settling or out of reach" {
+  (sample, before) = each(
+    (misted, Status.measuring(Reading(:dew, 10_000, 20_000))),
+    (Sample { ..misted, beam: 605_000 }, Status.settling),
+    (Sample { ..hot_and_dry, mirror: -45_000 }, Status.fault(:out_of_reach)),
+  )
+
+  var controller = freshly_baked()
+  _ = controller.after(1700, if before is :settling { misted } else { sample })
+  expect controller.after(300, sample) == before
+  expect controller.at_bake_time(sample) == :cleaning
+  controller.stays(:cleaning, 5, hot_and_dry)
+  controller.stays(:settling, 1, hot_and_dry)
+}
+
+test "the clock starts a bake in any second of a forced freeze, and in the one that would end it" {
+  var controller = freshly_baked(), tries = 0
+  _ = controller.after(2000, misted)
+  for _ in 0..100 {
+    if controller.seconds_freezing(1, supercooled).is_empty() { continue }
+    var called = copy controller
+    expect called.at_bake_time(supercooled) == :cleaning
+    tries += 1
+  }
+
+  expect tries == 60
+}
+
+test "the clock is heeded from exactly 30 minutes after a bake" {
+  seconds = each(1799, 1800)
+  var controller = freshly_baked()
+  _ = controller.after(seconds - 1, misted)
+  expect (controller.at_bake_time(misted) == :cleaning) == (seconds == 1800)
+}
+
+test "a time that's passed over isn't made up, and doesn't put off the four-hour bake" {
+  var controller = freshly_baked()
+  reading = controller.after(999, misted)
+  expect controller.at_bake_time(misted) == reading
+  controller.stays(reading, 4 * 3600 - 1001, misted)
+  controller.stays(:cleaning, 1, misted)
+}
+
+test "the clock neither restarts a bake nor hurries the retry of one that failed" {
+  (sample, fault) = each((misted, Fault.bake_failed), (dark, Fault.dark_beam))
+  var controller = freshly_baked()
+  _ = controller.after(2000, misted)
+  expect controller.at_bake_time(misted) == :cleaning
+  for _ in 0..89 { expect controller.at_bake_time(sample) == :cleaning }
+  for _ in 0..600 { expect controller.at_bake_time(sample) == :fault(fault) }
+  controller.stays(:cleaning, 1, sample)
+}
+
+test "a sensor's fault outranks the clock, from its very first second" {
+  (sample, fault) =
+    each((Sample { ..misted, mirror: none }, Fault.no_thermometer), (dark, Fault.dark_beam))
+  var controller = freshly_baked()
+  _ = controller.after(2000, misted)
+  _ = controller.after(30, each(misted, supercooled))  // The second starts a freeze.
+  for _ in 0..600 {
+    expect controller.step(sample, is_bake_time: true) == Output { drive: 0, status: :fault(fault) }
+  }
+}
