@@ -5,7 +5,7 @@ import system
 import ./period
 import ./report
 import ./series
-import ./station
+import ./station { BakeInterval }
 import ./weather
 
 const default_interval = 60
@@ -20,6 +20,7 @@ data Options {
   is_tracing: Bool,            // print each second's signals, in place of the readings
   length: period.Length?,      // print a CSV row for each period (60 to 86400, dividing 86400)
   cover: period.Cover?,        // how much of a period has to be dew or frost (50 by default)
+  bake_every: BakeInterval?,   // bake at each multiple from 0:00 (3600 to 86400, dividing 86400)
   seed: u64 = 1,               // chooses the sensors' noise, and when supercooled water freezes
 }
   where cover is none or length is not none, "--cover needs --csv",
@@ -31,19 +32,26 @@ Options is cli.Cli {
   interval as "--every SECONDS",
   is_tracing as "--trace",
   length as "--csv SECONDS",
-  cover as "--cover PERCENT"
+  cover as "--cover PERCENT",
+  bake_every as "--bake-every SECONDS"
 }
 
 fn print_run(history: weather.History, options: Options, print: fn([u8]) fails io.Error) {
   if options.length is some(length) {
     cover = options.cover else default_cover
     print(report.csv_heading)
-    return series.run(history, options.seed, length, row => print(report.csv_row(row, cover)))
+    return series.run(
+      history,
+      options.seed,
+      length,
+      options.bake_every,
+      row => print(report.csv_row(row, cover)),
+    )
   }
 
   var logbook = report.Logbook(options.interval else default_interval)
   print(if options.is_tracing { report.trace_heading } else { report.log_heading })
-  totals = station.run(history, options.seed, (second, rig) => {
+  totals = station.run(history, options.seed, options.bake_every, (second, rig) => {
     if options.is_tracing {
       print(report.trace_line(second, rig))
     } else {

@@ -363,3 +363,161 @@ test "the series matches a slow model, and its counts add up to the log's summar
     expect flags.size == 6
   })
 }
+
+fn expect_clocked_log(bake_every: Int, input: Str, log: Str) {
+  with_tool(() => {
+    expect run_command("--bake-every {bake_every} --every 36000", input: input)
+      == CommandResult { exit_code: 0, stdout: "{log}\n" }
+  })
+}
+
+test "bakes begin on the clock, and don't drift" with scenarios {
+  expect_clocked_log(
+    14400,
+    "0:00 -12 80 5\n9:00 -15 85 5",
+    """
+      #     time  what      mirror_c   vapor_pa  humidity
+         0:00:00  cleaning
+         0:00:14  settling
+         0:02:06  measuring
+         0:02:06  frost      -13.158    195.679     80.0%
+         4:00:00  cleaning
+         4:00:32  settling
+         4:02:23  measuring
+         4:02:23  frost      -14.033    180.656     82.3%
+         8:00:00  cleaning
+         8:00:32  settling
+         8:02:19  measuring
+         8:02:19  frost      -14.930    166.366     84.5%
+      # 32400 s: 31992 measuring, 330 settling, 78 cleaning, 0 fault
+      # measuring: 0 s dew, 31992 s frost, 0 s doubtful
+      # cleaning gaps: 3, the longest 143 s
+      """,
+  )
+}
+
+test "a time that comes soon after the first bake is passed over" with scenarios {
+  expect_clocked_log(
+    3600,
+    "1:50 8 80 5\n3:30 8 80 5",
+    """
+      #     time  what      mirror_c   vapor_pa  humidity
+         1:50:00  cleaning
+         1:50:11  settling
+         1:52:03  measuring
+         1:52:03  dew          4.756    857.055     80.0%
+         3:00:00  cleaning
+         3:00:22  settling
+         3:02:18  measuring
+         3:02:18  dew          4.755    856.995     80.0%
+      # 6000 s: 5739 measuring, 228 settling, 33 cleaning, 0 fault
+      # measuring: 5739 s dew, 0 s frost, 0 s doubtful
+      # cleaning gaps: 2, the longest 138 s
+      """,
+  )
+}
+
+test "a time exactly 30 minutes after a bake is kept, and the times go on past midnight"
+    with scenarios {
+  expect_clocked_log(
+    5400,
+    "23:29:48 5 90 5\n25:45 5 90 5",
+    """
+      #     time  what      mirror_c   vapor_pa  humidity
+        23:29:48  cleaning
+        23:30:00  settling
+        23:31:51  measuring
+        23:31:51  dew          3.494    784.515     90.0%
+        24:00:00  cleaning
+        24:00:17  settling
+        24:02:10  measuring
+        24:02:10  dew          3.495    784.570     90.0%
+        25:30:00  cleaning
+        25:30:22  settling
+        25:32:17  measuring
+        25:32:17  dew          3.497    784.680     90.0%
+      # 8112 s: 7722 measuring, 339 settling, 51 cleaning, 0 fault
+      # measuring: 7722 s dew, 0 s frost, 0 s doubtful
+      # cleaning gaps: 3, the longest 137 s
+      """,
+  )
+}
+
+test "a time in a sensor's fault is passed over, and the next is kept" with scenarios {
+  expect_clocked_log(
+    3600,
+    "0:00 -8 80 5\n0:50 -8 80 5 thermometer_dead\n1:10 -8 80 5\n2:20 -8 80 5",
+    """
+      #     time  what      mirror_c   vapor_pa  humidity
+         0:00:00  cleaning
+         0:00:14  settling
+         0:02:15  measuring
+         0:02:15  frost       -9.636    268.412     80.0%
+         0:50:00  fault no_thermometer
+         1:10:00  cleaning
+         1:10:25  settling
+         1:12:24  measuring
+         1:12:24  frost       -9.630    268.555     80.0%
+         2:00:00  cleaning
+         2:00:24  settling
+         2:02:25  measuring
+         2:02:25  frost       -9.635    268.436     80.0%
+      # 8400 s: 6776 measuring, 361 settling, 63 cleaning, 1200 fault
+      # measuring: 0 s dew, 6776 s frost, 0 s doubtful
+      # cleaning gaps: 3, the longest 145 s
+      """,
+  )
+}
+
+test "a time is kept while the air is out of reach" with scenarios {
+  expect_clocked_log(
+    3600,
+    "0:00 -65 40 5\n1:30 -65 40 5",
+    """
+      #     time  what      mirror_c   vapor_pa  humidity
+         0:00:00  cleaning
+         0:00:28  settling
+         0:10:28  fault out_of_reach
+         1:00:00  cleaning
+         1:00:35  settling
+         1:10:35  fault out_of_reach
+      # 5400 s: 0 measuring, 1200 settling, 63 cleaning, 4137 fault
+      # measuring: 0 s dew, 0 s frost, 0 s doubtful
+      # cleaning gaps: 2, the longest 635 s
+      """,
+  )
+}
+
+test "a series has its bakes on the clock too, wherever the weather begins" with scenarios {
+  expect_series(
+    "--bake-every 10800 --csv 3600",
+    "5:20 6 85 10\n10:00 8 80 10",
+    """
+      5:00:00,6.14,798.894,3.75,,84.6,,ok,2276,0,0,112,12,0
+      6:00:00,6.50,810.176,3.95,,83.7,,ok,3460,0,0,116,24,0
+      7:00:00,6.93,823.422,4.18,,82.7,,ok,3600,0,0,0,0,0
+      8:00:00,7.36,836.932,4.42,,81.6,,ok,3600,0,0,0,0,0
+      9:00:00,7.79,850.699,4.65,,80.5,,ok,3455,0,0,117,28,0
+      """,
+  )
+}
+
+test "a trace shows the bake from the clock's very second" with scenarios {
+  with_tool(() => {
+    traced = run_command("--bake-every 3600 --trace", input: "0:20 10 70 0\n1:00:01 10 70 0").stdout
+    [before, at] =
+      traced.lines().filter(line => not line.starts_with("#")).last_items(2) else panic("two")
+    expect before.contains("0:59:59") and before.ends_with("measuring")
+    expect at.contains("1:00:00") and at.ends_with("cleaning")
+  })
+}
+
+test "a mistake in --bake-every exits with 2, and names the option" with scenarios {
+  seconds =
+    each("1800", "7000", "3456", "0", "-3600", "172800", "3600.0", "1h", "99999999999999999999", "")
+  with_tool(() => {
+    refused = run_command("--bake-every {seconds}", input: "0:00 -20 70 5\n1:00 -20 70 5\n")
+    expect refused.exit_code == 2 and refused.stdout == ""
+    expect refused.stderr.contains("--bake-every")
+  })
+}

@@ -1,12 +1,18 @@
 // Cuts a run into periods of equal length.
 import ./period { Length, Period }
-import ./station { Second }
+import ./station { BakeInterval, Second }
 import ./weather { History }
 
 // Visits each period that has any of the run's seconds, as soon as it's over.
-pub fn run<E>(history: History, seed: u64, length: Length, visit: fn(Period) fails E) {
+pub fn run<E>(
+  history: History,
+  seed: u64,
+  length: Length,
+  bake_every: BakeInterval? = none,
+  visit: fn(Period) fails E,
+) {
   var series = Series { current: Period.around(history.rows[0].time, length) }
-  _ = station.run(history, seed, (second, _) => {
+  _ = station.run(history, seed, bake_every, (second, _) => {
     if series.record(second) is some(finished) { visit(finished) }
   })
 

@@ -8,9 +8,18 @@ import ./weather { Conditions, History, Time }
 
 pub data Second { time: Time, conditions: Conditions, sample: Sample, output: Output }
 
+// The seconds between the times at which the station's clock calls for a bake, counted from 0:00.
+pub type BakeInterval = Int
+  where 3600 <= it <= 86_400 and 86_400 % it == 0, "must be from 3600 to 86400, and divide 86400"
+
 // Visits each second from the history's first row up to its last. The visitor also sees the mirror
 // as it really was, which the firmware never does.
-pub fn run<E>(history: History, seed: u64, visit: fn(Second, Mirror) fails E) -> Tally {
+pub fn run<E>(
+  history: History,
+  seed: u64,
+  bake_every: BakeInterval? = none,
+  visit: fn(Second, Mirror) fails E,
+) -> Tally {
   // No second is lost, and none is counted twice.
   claim if succeeds { result.seconds() == history.seconds() }
 
@@ -22,7 +31,7 @@ pub fn run<E>(history: History, seed: u64, visit: fn(Second, Mirror) fails E) ->
   // The visitor is shown each of those seconds once, at its own time, as the firmware gave it.
   claim if succeeds { show.calls.size == history.seconds() }
   claim before show(second, _, _) {
-    last Controller.step(_, sample) returned output
+    last Controller.step(_, sample, _) returned output
       and second.sample == sample
       and second.output == output
       and Controller.step.calls.size == show.calls.size + 1
@@ -44,7 +53,8 @@ pub fn run<E>(history: History, seed: u64, visit: fn(Second, Mirror) fails E) ->
 
       conditions = weather.between(from, to, time)
       sample = rig.sample(conditions)
-      output = firmware.step(sample)
+      is_bake_time = bake_every is some(interval) and time % interval == 0
+      output = firmware.step(sample, is_bake_time)
       totals.count(output.status)
       show(Second { time, conditions, sample, output }, rig, visit)
       rig.advance(output.drive, conditions)
