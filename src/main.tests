@@ -347,16 +347,18 @@ fn summary_of(rows: [Str]) -> Text {
 
 test "the series matches a slow model, and its counts add up to the log's summary" with scenarios {
   set_time_limit(120s)
+  (option, bake_every) = each(("", none), ("--bake-every 3600", BakeInterval.of(3600)))
   with_tool(() => {
     var rng = random.new(1), flags = Set<Text>()
     for _ in 0..200 {
       (input, seed) = (drawn_weather(edit rng), rng.next())
       length = rng.choice([60, 64, 75, 600, 675, 3600, 86_400]) else panic("there are seven")
       cover = rng.choice([1, 50, 100, rng.between(1, 100)]) else panic("there are four")
-      printed = run_command("--csv {length} --cover {cover} --seed {seed}", input: input).stdout
+      printed =
+        run_command("--csv {length} --cover {cover} --seed {seed} {option}", input: input).stdout
       rows = printed.lines()[1..]
-      expect rows.join("\n") == series_model.rows(input, seed, length, cover).join("\n")
-      expect run_command("--seed {seed}", input: input).stdout.contains(summary_of(rows))
+      expect rows.join("\n") == series_model.rows(input, seed, length, cover, bake_every).join("\n")
+      expect run_command("--seed {seed} {option}", input: input).stdout.contains(summary_of(rows))
       for row in rows { flags.add(row.split(',').list()[7]) }
     }
 

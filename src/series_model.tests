@@ -2,12 +2,18 @@
 // floats, and shares only the run and the vapor tables with the real code.
 import ./firmware/device { Temperature }
 import ./firmware/vapor
-import ./station { Second }
+import ./station { BakeInterval, Second }
 import ./weather
 
-pub fn rows(text: Str, seed: u64, length: Int, cover: Int) -> List<Text> {
+pub fn rows(
+  text: Str,
+  seed: u64,
+  length: Int,
+  cover: Int,
+  bake_every: BakeInterval?,
+) -> List<Text> {
   var periods = Map<Int, List<Second>>()
-  _ = station.run(weather.parse(text), seed, (second, _) => {
+  _ = station.run(weather.parse(text), seed, bake_every, (second, _) => {
     periods.get_or_insert(second.time / length * length, []).push(second)
   })
 

@@ -42,9 +42,14 @@ fn nearest_passed_through(values: Deque<F64>, wanted: F64) -> F64 {
 
 // Expects each label to match the real film, and each humidity the real air. A sudden change takes
 // a few seconds to show in the film, so `lag_seconds` says how old the humidity may be.
-fn checked_run(text: Str, seed: u64 = 1, lag_seconds: Int = 0) -> Tally {
+fn checked_run(
+  text: Str,
+  seed: u64 = 1,
+  lag_seconds: Int = 0,
+  bake_every: BakeInterval? = none,
+) -> Tally {
   var recent_pascals = Deque<F64>(), recent_percents = Deque<F64>(), was_cleaning = false
-  run(weather.parse(text), seed, (second, rig) => {
+  run(weather.parse(text), seed, bake_every, (second, rig) => {
     recent_pascals.push_back(mirror.vapor_pascals(second.conditions))
     recent_percents.push_back(second.conditions.humidity_percent)
     if recent_pascals.size > lag_seconds + 1 {
@@ -261,9 +266,9 @@ test "each reading is true through a dirty month of weather that wanders around 
 }
 
 // The longest time with no reading, counting only the seconds from `start` on.
-fn longest_silence(text: Str, start: Int, seed: u64 = 1) -> Int {
+fn longest_silence(text: Str, start: Int, seed: u64 = 1, bake_every: BakeInterval? = none) -> Int {
   var silence = 0, longest = 0
-  _ = run(weather.parse(text), seed, (second, _) => {
+  _ = run(weather.parse(text), seed, bake_every, (second, _) => {
     is_silent = second.time >= start and second.output.status is not :measuring(_)
     silence = if is_silent { silence + 1 } else { 0 }
     longest = max(longest, silence)
@@ -535,4 +540,146 @@ test "thick ice with a frost point just below zero isn't frozen and melted for e
   text = "0:00 1.4 90 93\n0:50:20 -40 19 93 cooler_dead\n0:50:32 11.3 45 93\n"
     + "0:51:35 8.4 54.4 93\n3:00 8.4 54.4 93"
   expect longest_silence(text, 50 * 60) < 35 * 60
+}
+
+// Half a day or so of drawn weather and mishaps, which starts at any second of the first 200 days.
+fn eventful_weather(edit rng: random.Rng) -> Text {
+  var text = "", time = rng.below(200 * 86_400)
+  for _ in 0..5 {
+    var (air, humidity) = measurable_air(edit rng)
+    if rng.chance(0.15) { humidity = 0.0 }
+    mishap = if rng.chance(0.3) { rng.choice(weather.Mishap.all) } else { none }
+    dirt = rng.between(0, 100)
+    text += row(time, air, humidity, dirt, mishap)
+    time += rng.between(1, 4 * 3600)
+    text += row(time, air, humidity, dirt, mishap)
+    time += rng.between(1, 600)
+  }
+
+  text
+}
+
+fn is_resting(status: Status) -> Bool {
+  status is :fault(:no_thermometer | :dark_beam | :bake_failed)
+}
+
+// This follows the ticket's words, and goes only by what the log would show.
+test "whatever the weather, a bake begins at each of the clock's times that isn't passed over" {
+  set_time_limit(120s)
+  var rng = random.new(1), seen = Set<Text>()
+  for _ in 0..100 {
+    interval = rng.choice([3600, 3600, 4320, 10_800, 14_400, 21_600]) else panic("there are six")
+    (text, seed) = (eventful_weather(edit rng), rng.next())
+    _ = checked_run(text, seed, lag_seconds: 10, bake_every: interval)
+
+    var before = Status.cleaning, finished = 0, silence = 0
+    _ = run(weather.parse(text), seed, interval, (second, _) => {
+      now = second.output.status
+      if before is :cleaning and now is :settling { finished = second.time }
+      (age, is_time) = (second.time - finished, second.time % interval == 0)
+      if now is :measuring(_) { expect age < 4 * 3600 }
+
+      if before is :cleaning or is_resting(before) or is_resting(now) {
+        if is_time {
+          seen.add(if before is :cleaning { "baking" } else { "resting" })
+        }
+      } else if age < 1800 {
+        expect now is not :cleaning
+        if is_time { seen.add("too soon") }
+      } else if is_time {
+        expect now is :cleaning
+        seen.add(match before {
+          :measuring(_) => "measuring"
+          :settling => "settling"
+          else => "out of reach"
+        })
+      } else if now is :cleaning {
+        // Only four hours, or a film that has kept the readings away for 30 minutes, excuse this.
+        expect age >= 4 * 3600 or silence >= 1800
+      }
+
+      silence = if now is :measuring(_) { 0 } else { silence + 1 }
+      before = now
+    })
+  }
+
+  expect seen.size == 6
+}
+
+// The minute in which each bake begins.
+fn bake_minutes(text: Str, bake_every: BakeInterval) -> List<Int> {
+  var minutes = List<Int>(), was_cleaning = false
+  _ = run(weather.parse(text), 1, bake_every, (second, _) => {
+    if second.output.status is :cleaning and not was_cleaning { minutes.push(second.time / 60) }
+    was_cleaning = second.output.status is :cleaning
+  })
+
+  minutes
+}
+
+test "times over four hours apart leave the four-hour bake in between, so dirt spoils no reading" {
+  text = "0:00 -40 70 100\n25:00 -40 70 100"
+  expect bake_minutes(text, 43_200) == [0, 240, 481, 720, 960, 1201, 1440]
+  expect checked_run(text, bake_every: 86_400).frost > 88_000
+}
+
+test "the four-hour bake also comes when a time was passed over, and can pass over the next" {
+  text = "3:50 -12 80 5\n12:30 -12 80 5"
+  expect bake_minutes(text, 14_400) == [230, 470, 710]
+}
+
+test "a film that won't thin is still baked off early, which doesn't move the later times" {
+  text = "0:00 0 90 5\n0:01 0 90 5\n0:02 0 97.4 5\n6:30 0 97.4 5"
+  expect bake_minutes(text, 10_800) == [0, 30, 180, 360]
+}
+
+test "the clock is kept up to the latest time that the weather can have" {
+  text = "999998:20 10 70 0\n999999:59:59 10 70 0"
+  expect bake_minutes(text, 3600) == [999_998 * 60 + 20, 999_999 * 60]
+}
+
+test "the most frequent bakes cause no fault in still weather within reach" {
+  set_time_limit(120s)
+  var rng = random.new(1)
+  for _ in 0..200 {
+    point = max(-60.0 + 85.0 * rng.float().powi(3), -59.0)
+    air = point + min(-3.0 + 33.0 * rng.float(), 25.0)
+    (humidity, dirt) = (humidity_for(air, point), rng.between(0, 100))
+    text = row(rng.below(3600), air, humidity, dirt) + row(3 * 3600, air, humidity, dirt)
+    expect run(weather.parse(text), rng.next(), 3600, (_, _) => {}).fault == 0
+  }
+}
+
+test "a bake that's called just as air that's too dry was to be a fault only puts that fault off" {
+  humidity = humidity_for(-60.0, -60.5)
+  var bakes_in_place_of_the_fault = 0
+  for start in 1760..1790 {
+    var first_fault: Int? = none
+    text = row(start, -60.0, humidity, 0) + row(5700, -60.0, humidity, 0)
+    _ = run(weather.parse(text), 1, 3600, (second, _) => {
+      if first_fault is none and second.output.status is :fault(_) { first_fault = second.time }
+    })
+
+    time = first_fault else panic("there's a fault")
+    if time > 3700 { bakes_in_place_of_the_fault += 1 }
+  }
+
+  expect bakes_in_place_of_the_fault == 1
+}
+
+test "an hour of still weather gives a reading, even if the clock calls just as one was coming" {
+  set_time_limit(120s)
+
+  // The mild air's film takes half an hour to go, and the next is the slowest to form.
+  (air, humidity) = (-48.0, humidity_for(-48.0, -59.0))
+  var longest = 0
+  for start in 1500..1800 by 5 {
+    text = row(start, 3.0, 78.0, 38)
+      + row(start + 76, 3.0, 65.0, 38, :cooler_dead)
+      + row(start + 84, air, humidity, 38)
+      + row(3 * 3600, air, humidity, 38)
+    longest = max(longest, longest_silence(text, start + 84, 1, 3600))
+  }
+
+  expect 3000 < longest < 3600
 }
