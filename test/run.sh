@@ -56,3 +56,21 @@ for period in 60 86400; do
 
   tail -n 3 out | head -n 2 | diff - totals
 done
+
+# With bakes on the clock, the last day's are as punctual as the first's, and no others are needed.
+for interval in 3600 10800 14400; do
+  "$PROGRAM" winter --bake-every "$interval" --every 3600 > out
+
+  awk -v interval="$interval" '
+    function check(holds, what) { if (!holds) { print "expected " what ": " $0; failed = 1; exit } }
+
+    $2 == "cleaning" && $1 != "#" {
+      check($1 == bakes++ * interval / 3600 ":00:00", "the next time on the clock")
+    }
+    $2 == "dew" || $2 == "frost" { check($5 + 0 >= 74.5 && $5 + 0 <= 75.5, "75% humidity") }
+    $3 == "s:" { totals++; check($10 == 0, "no fault") }
+    $3 == "gaps:" { totals++; check($7 < 600, "no cleaning gap of 10 minutes") }
+
+    END { exit failed || !(bakes == 4320 * 3600 / interval && totals == 2) }
+  ' out
+done
