@@ -38,6 +38,13 @@ pub fn run<E>(
       and second.time == history.rows[0].time + show.calls.size
   }
 
+  // The clock calls for a bake at each multiple of the interval from 0:00, and at no other time.
+  claim before Controller.step(_, _, is_called) {
+    is_called
+      == (bake_every is some(interval)
+        and (history.rows[0].time + Controller.step.calls.size) % interval == 0)
+  }
+
   rows = history.rows
   var rig = Mirror(rows[0].conditions.air_celsius, seed), firmware = Controller(), totals = Tally()
   for next in 1..rows.size {

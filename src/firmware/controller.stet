@@ -5,7 +5,7 @@ must not panic
 import ./air { Air, has_stayed_calm }
 import ./bake { Bake }
 import ./device { Drive, Light, Sample, Temperature }
-import ./journal { Entry, finishes_bake, is_undisturbed_since_bake }
+import ./journal { Entry, finishes_bake, is_at_work, is_undisturbed_since_bake, passes_over }
 import ./observation { Observation, certain_film, dimmest_beam, target_film }
 import ./phase { Evidence, is_surely_ice, is_surely_water }
 import ./regulator { Regulator, coldest_setpoint }
@@ -68,6 +68,15 @@ pub type Controller {
   claim if @machine.since_bake < long_ago and @machine.stage is :regulating | :freezing {
     is_undisturbed_since_bake(@journal, @journal.size - @machine.since_bake)
       and @journal[@journal.size - @machine.since_bake].sample.beam == @machine.dry_beam
+  }
+  claim @machine.stage is not :resting(:out_of_reach)  // In that fault the cooler keeps trying.
+  claim (@machine.stage is :regulating | :freezing)
+    == (@journal.last() is some(latest) and is_at_work(latest.status))
+
+  // A freeze puts the four-hour bake off by a minute at most, so that timer never stops.
+  claim if @machine.stage is :regulating { @machine.since_bake <= 4 * 3600 + 61 }
+  claim if @machine.stage is :freezing {
+    @machine.in_stage <= 60 and @machine.since_bake <= 4 * 3600 + @machine.in_stage
   }
 
 // This is apart from the journal because the two only agree between steps.
@@ -160,6 +169,11 @@ pub fn Controller.step(edit self, sample: Sample, is_bake_time: Bool = false) ->
   // Nothing is published from air so dry that dirt could spoil the balance.
   claim if result.status is :measuring(reading) { reading.mirror >= -60_000 }
 
+  // When the clock calls, a bake begins in that very second, unless the time is passed over.
+  claim if is_bake_time and not passes_over(old @journal, sample) {
+    result.status is :cleaning and @cleaning_streak() == 1
+  }
+
   // Cleaning never goes on for more than 90 seconds in a row.
   claim @cleaning_streak()
     == if result.status is :cleaning { (old self).cleaning_streak() + 1 } else { 0 }
@@ -176,6 +190,16 @@ pub fn Controller.step(edit self, sample: Sample, is_bake_time: Bool = false) ->
   output = @machine.step(sample, is_bake_time)
   @journal = proof_only(@journal + [Entry { sample, status: output.status }])
   output
+}
+
+// A time that's passed over leaves no trace, so it can't be made up later, or move a bake or a
+// retry.
+pub fn ignores_time_passed_over(controller: Controller, sample: Sample) -> ProofOnly<Bool> {
+  claim if passes_over(controller.journal, sample) { result }
+
+  var called = copy controller.machine, left_alone = copy controller.machine
+  is_same_output = called.step(sample, true) == left_alone.step(sample, false)
+  proof_only(is_same_output and identical(called, left_alone))
 }
 
 fn Machine.step(edit self, sample: Sample, is_bake_time: Bool) -> Output {

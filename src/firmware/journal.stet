@@ -28,7 +28,19 @@ pub spec fn is_undisturbed_since_bake(journal: [Entry], at: Int) -> Bool {
 }
 
 spec fn is_undisturbed(entry: Entry) -> Bool {
-  entry.sample.mirror is not none
-    and entry.sample.beam >= 10_000
-    and entry.status is :measuring(_) | :settling | :fault(:out_of_reach)
+  entry.sample.mirror is not none and entry.sample.beam >= 10_000 and is_at_work(entry.status)
+}
+
+// Neither baking nor resting in a fault.
+pub spec fn is_at_work(status: Status) -> Bool {
+  status is :measuring(_) | :settling | :fault(:out_of_reach)
+}
+
+// Whether the clock's call for a bake is passed over, in the second that follows this journal. A
+// bake is under way, or a fault is on or is just starting, or a bake finished under 30 minutes ago.
+pub spec fn passes_over(journal: [Entry], sample: Sample) -> Bool {
+  not (journal.last() is some(latest) and is_at_work(latest.status))
+    or sample.mirror is none
+    or sample.beam < 10_000
+    or any at in journal.size - 1799..journal.size { finishes_bake(journal, at) }
 }
