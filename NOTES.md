@@ -2,6 +2,7 @@
 
 ## Open questions
 - Should `--bake-every` replace the bake that's due four hours after the last? The ticket doesn't say, and rules 6, 8 and 11 depend on that bake, so it stays. Above 14400, that means bakes between the clock's times.
+- With `--bake-every 14400`, should the four-hour bake pass over the next time? By the ticket's 30 minutes it does, and so does each one after it. So one bake in the half hour before a time keeps them all off the clock for days: 9.5 days in a run that starts at 3:31. The ways out are to let the clock's bake follow it anyway, to bake earlier, or to withhold readings until the time. 10800 or less is never affected.
 
 ## Rules that always hold
 1. A reading is published only after both film and temperature have stayed steady for the required time.
@@ -38,6 +39,7 @@
 - A bake that runs out of time gives `dark_beam` if the beam was dark in any of its seconds, and otherwise `bake_failed`. If the beam is back by then, that fault lasts one second.
 - The fault `out_of_reach` starts when the mirror has been off its setpoint or below -60 °C for 10 minutes, as with very dry air or a dead cooler. The cooler keeps trying. The fault ends, and its 10 minutes start again, when the mirror is back or a freeze or a bake begins.
 - Before the first reading after a bake, that fault is held back while the film is 50% to 102% of its target, and the mirror is below -40 °C and less than 1 °C above its setpoint. The wait is settling, and ends 30 minutes after the bake. If there's no reading by then, the fault starts if the mirror has been off its setpoint or below -60 °C for the last 5 minutes.
+- A bake on the clock outranks an `out_of_reach` that would start in the same second, so that fault waits until after the bake.
 - A fault is part of the result, so the command still exits with 0.
 - The first reading after a break, or with a new label, is printed at once, whatever `--every` says.
 - In the summary, a cleaning gap runs from the start of a bake to the next reading or fault. Another bake in that time is part of the same gap.

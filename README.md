@@ -1,6 +1,6 @@
 # Chilled mirror hygrometer
 
-Cools a simulated mirror until mist dims a reflected beam, and holds that film steady to measure the air's humidity. Below freezing the film may be water or ice, which give different answers, so the instrument plunges below -40 °C to be sure that it's ice. Every four hours it bakes off the dirt, or sooner if the film has grown too thick to thin.
+Cools a simulated mirror until mist dims a reflected beam, and holds that film steady to measure the air's humidity. Below freezing the film may be water or ice, which give different answers, so the instrument plunges below -40 °C to be sure that it's ice. Every four hours it bakes off the dirt, or sooner if the film has grown too thick to thin. `--bake-every` keeps the bakes to the clock.
 
     stet build -o tmp/hygrometer
     tmp/hygrometer examples/cold-snap.txt --every 7200
@@ -25,6 +25,23 @@ Cools a simulated mirror until mist dims a reflected beam, and holds that film s
 A line is either a change of state or a reading. Readings are printed once a minute unless `--every` gives other seconds. `--trace` prints each second's temperature, beam and drive instead, beside what the film really is. `--seed` changes the noise. The exit code is 1 for a mistake in the weather, 2 for a wrong option or an unreadable file, and 3 if output was lost.
 
 It measures frost points down to -60 °C. Below about -54 °C the film takes over 10 minutes to form after a bake, which is settling and counts in the cleaning gap. Within about 0.05 °C of -60 °C, noise carries the mirror in and out of range, and it may be settling for hours with neither a reading nor a fault. The worst dirt moves that edge to about -60.3 °C.
+
+## Bakes on the clock
+Left alone, the bakes drift by about three minutes a day. With `--bake-every SECONDS`, one begins at each multiple of SECONDS from 0:00, wherever the weather begins. SECONDS is a whole number from 3600 to 86400 that divides 86400. It works with the log, `--trace` and `--csv`.
+
+    tmp/hygrometer examples/cold-snap.txt --bake-every 10800 | grep ' cleaning$'
+
+```text
+   0:00:00  cleaning
+   3:00:00  cleaning
+   6:00:00  cleaning
+...
+```
+
+- It's an ordinary bake, and begins in that very second, whether the instrument is measuring, settling or `out_of_reach`.
+- The time is passed over, and not made up, if a bake is under way or the last one finished less than 30 minutes before. A bake finishes when the log shows `settling`. It's also passed over in the faults `no_thermometer`, `dark_beam` and `bake_failed`.
+- The run still starts with a bake, those faults still end with one, and a film that won't thin is still baked off early.
+- **A bake still comes four hours after the last one finished,** since older dirt could pass for a film. With 10800 or less, the clock always comes first. Above 14400, there are such bakes between the clock's times. With 14400, they start once a time has been passed over, and each can pass over the next, for days: a run that starts at 3:50 bakes at about 7:50, 11:50 and so on, until they have drifted past the hour.
 
 ## A regular series
 `--csv SECONDS` prints a header and one row for each period, in place of the log and its summary. SECONDS is a whole number from 60 to 86400 that divides 86400. It can't be used with `--every` or `--trace`.
@@ -68,21 +85,23 @@ It comes from a file or standard input, with at least two rows in order of time.
 | mishap (optional) | `beam_blocked`, `cooler_dead` or `thermometer_dead`, until the next row |
 
 ## The code
-src/firmware is the instrument, starting from controller.stet. It runs in fixed point, and sees only two thermometers and the beam. src/mirror.stet simulates the hardware, and src/station.stet joins the two. src/series.stet cuts a run into periods for `--csv`.
+src/firmware is the instrument, starting from controller.stet. It runs in fixed point, and sees only two thermometers, the beam and the clock's call for a bake. src/mirror.stet simulates the hardware, and src/station.stet joins the two and keeps the clock. src/series.stet cuts a run into periods for `--csv`.
 
 ## What's proved
-For any signals at all from the sensors:
+For any signals at all from the sensors and the clock:
 - A reading is published only if, for the last 60 seconds, the film was within 2% of its target and the mirror stayed within a span of 0.1 °C. The mirror is then no colder than -60 °C, and the air has moved by at most 0.01 °C in each of the last 10 seconds.
 - The film is measured against the dry beam, so any dirt since the last bake counts as film. The dry beam is taken at the end of each finished bake and at no other time. The mirror has then been at least 75 °C, with a level beam, for 5 seconds.
 - A reading comes at least a minute and less than four hours after a finished bake, and uses that bake's dry beam. Since that bake, the mirror's thermometer has worked, the beam has never been dark, and no other bake has begun.
 - It's labeled dew just when the film has been above 0.1 °C for 30 seconds. It's labeled frost just when the film spent 3 seconds below -40 °C, and has been in sight and below -0.1 °C ever since. Any other is labeled doubtful, and has no humidity.
 - Its vapor pressure is the water table's for dew and the ice table's for frost, at that second's mirror temperature. Its percent is that pressure over the water table's for that second's air, to the nearest tenth.
+- When the clock calls for a bake, one begins in that second, unless the time is passed over as above. A time that's passed over changes nothing, then or later.
 - Cleaning never goes on for more than 90 seconds in a row.
 - The firmware turns the cooler off whenever the mirror's thermometer is out, and in every fault but `out_of_reach`.
 - The firmware never overflows, panics or allocates.
 
 For any run that reaches the end of its history:
 - The firmware is stepped once for each second. The counts of measuring, settling, cleaning and fault are the numbers of seconds for which it gave those states, and add up to the history's length. The counts of dew, frost and doubtful are those of its labels.
+- The clock calls for a bake at each multiple of the run's interval from 0:00 and at no other time, and never if there's no interval. Handing `--bake-every` to the run is only tested.
 - Each of those seconds reaches `station.show` once, in order, with its own time and just what the firmware gave. The way from there to the printed line is only tested.
 
 For the seconds that are handed to a series:
@@ -96,7 +115,8 @@ The proofs stop at the firmware's samples and at those counts and means. They do
 ## What's only tested
 - That readings come at all. In a 180-day winter, which takes a few seconds to run, the instrument measures over 98% of the time. The gap from the start of a bake to the next reading is usually about 3 minutes there, and always under 10. Whatever came before, an hour of still weather with sound hardware gives a reading, if the dew point is at least -58 °C and within 25 °C of the air.
 - That a sound instrument reports no fault in still weather, if the frost point is at least -59 °C and within 25 °C of the air.
-- That air that's too dry, or a cooler that dies before the film has formed, gives `out_of_reach` within 30 minutes of the bake's end. After a reading, it takes 10 minutes out of control. A dead cooler can go unnoticed until the next bake if the air happens to hold the film in balance, as fog does.
+- That air that's too dry, or a cooler that dies before the film has formed, gives `out_of_reach` within 30 minutes of the bake's end. After a reading, it takes 10 minutes out of control. A dead cooler can go unnoticed until the next bake if the air happens to hold the film in balance, as fog does. A bake on the clock starts these waits again.
+- That with `--bake-every` there are no bakes but those described above, and that readings are as accurate, still weather has no fault, and an hour of it gives a reading. In the 180-day winter, with 3600, 10800 or 14400, every bake is on the clock.
 - That lost ice is frozen again at once, and that a freeze that was given up waits 30 minutes.
 - That the simulated mirror is really dry and clean when a bake finishes, and that four hours of the worst dirt can't pass for a film.
 - That labels match the simulated film, and that the vapor pressure is within 1% plus 0.05 Pa of the air's. The percent has the same accuracy before it's rounded. After a sudden change, either may be up to 10 seconds out of date. The tests' weather has rows as close as a second apart, and one test searches for the worst.
