@@ -90,27 +90,29 @@ src/firmware is the instrument, starting from controller.stet. It runs in fixed 
 ## What's proved
 For any signals at all from the sensors and the clock:
 - A reading is published only if, for the last 60 seconds, the film was within 2% of its target and the mirror stayed within a span of 0.1 °C. The mirror is then no colder than -60 °C, and the air has moved by at most 0.01 °C in each of the last 10 seconds.
-- The film is measured against the dry beam, so any dirt since the last bake counts as film. The dry beam is taken at the end of each finished bake and at no other time. The mirror has then been at least 75 °C, with a level beam, for 5 seconds.
-- A reading comes at least a minute and less than four hours after a finished bake, and uses that bake's dry beam. Since that bake, the mirror's thermometer has worked, the beam has never been dark, and no other bake has begun.
-- It's labeled dew just when the film has been above 0.1 °C for 30 seconds. It's labeled frost just when the film spent 3 seconds below -40 °C, and has been in sight and below -0.1 °C ever since. Any other is labeled doubtful, and has no humidity.
-- Its vapor pressure is the water table's for dew and the ice table's for frost, at that second's mirror temperature. Its percent is that pressure over the water table's for that second's air, to the nearest tenth.
+- The film is measured against the dry beam, which is the bare mirror's reflection, so any dirt since the last bake counts as film. The dry beam is taken at the end of each finished bake and at no other time. The mirror has then been at least 75 °C, with a level beam, for 5 seconds.
+- A reading is published only if a bake finished at least a minute and less than four hours before, and it uses that bake's dry beam. Since that bake, the mirror's thermometer has worked, the beam has never been dark, and no other bake has begun.
+- A reading is labeled dew just when the film has been above 0.1 °C for 30 seconds. It's labeled frost just when the film spent 3 seconds below -40 °C, and has stayed below -0.1 °C and at least half its target ever since. Any other reading is labeled doubtful, and has no humidity.
+- A reading's vapor pressure is looked up at that second's mirror temperature, in the table for water if it's dew and for ice if it's frost. Its percent is that pressure's share of saturation over water in that second's air, to the nearest tenth.
 - When the clock calls for a bake, one begins in that second, unless the time is passed over as above. A time that's passed over changes nothing, then or later.
-- Cleaning never goes on for more than 90 seconds in a row.
+- Cleaning never goes on for more than 90 seconds in a row. That doesn't include the settling after it.
 - The firmware turns the cooler off whenever the mirror's thermometer is out, and in every fault but `out_of_reach`.
 - The firmware never overflows, panics or allocates.
 
 For any run that reaches the end of its history:
-- The firmware is stepped once for each second. The counts of measuring, settling, cleaning and fault are the numbers of seconds for which it gave those states, and add up to the history's length. The counts of dew, frost and doubtful are those of its labels.
-- The clock calls for a bake at each multiple of the run's interval from 0:00 and at no other time, and never if there's no interval. Handing `--bake-every` to the run is only tested.
-- Each of those seconds reaches `station.show` once, in order, with its own time and just what the firmware gave. The way from there to the printed line is only tested.
+- Every second is counted once, as the firmware gave it: measuring, settling, cleaning or fault. Those counts add up to the history's length. Each second of measuring is also counted under its label.
+- Every second is passed on for output once, in order, with its own time and just what the firmware gave.
+- With `--bake-every`, the clock calls for a bake at each multiple of SECONDS from 0:00, and at no other time. Without it, the clock never calls.
 
-For the seconds that are handed to a series:
+For the seconds that are handed to a `--csv` series:
 - Each goes to exactly one period, the one that its time is in, and to the count for its label or state. No period is skipped or repeated.
 - A period has a humidity, and the flag `ok`, just when its dew and frost seconds make up the cover's share of its whole length. Any other flag names what took the most seconds, with ties in the order above.
-- Its pressure and percent are the rounded means of its own dew and frost readings, and its air is that of all its seconds. It has a percent over ice just when it has a humidity and the air was below 0 °C in each of those readings.
-- Handing the run's seconds to the series, and its periods to the printed rows, is only tested.
+- A period's pressure and percent are the rounded means of its own dew and frost readings, and its air temperature is the rounded mean of all its seconds. It has a percent over ice just when it has a humidity and the air was below 0 °C in each of those readings.
 
-The proofs stop at the firmware's samples and at those counts and means. They don't cover what's really on the mirror, what's in the vapor tables, or the printed text.
+The proofs leave out three things:
+- **That a reading ever comes.** They say when one may be published, and put no limit on settling.
+- **That it's accurate.** They go by what the sensors say, and don't cover what's really on the mirror or what's in the vapor tables.
+- **The way in and out.** Handing the options to the run, its seconds to the log or the series, and the results to the printed text is only tested.
 
 ## What's only tested
 - That readings come at all. In a 180-day winter, which takes a few seconds to run, the instrument measures over 98% of the time. The gap from the start of a bake to the next reading is usually about 3 minutes there, and always under 10. Whatever came before, an hour of still weather with sound hardware gives a reading, if the dew point is at least -58 °C and within 25 °C of the air.
