@@ -39,3 +39,22 @@ These break no written rule, but each could cost a modeler data. README.md names
 - **Accuracy:** a search through gusts and dying coolers got no further than 83% of the allowed error.
 - **Silence:** a search for the longest wait in still weather, with and without `--bake-every 3600`, found only the bug above.
 - **Faults:** 40,000 dead coolers and spells of air that's too dry, and a thermometer that's out for 180 days in the worst dirt.
+
+## 2027-01-08, at f756268
+I found no new bug. The one above is still open, and its first input gives the same log.
+
+### For the owner to decide
+These break no written rule, and are in addition to the four above.
+1. **Should README.md warn that a dew point between -1 and 0.1 °C can give no humidity at all?** That's ordinary thaw weather, and can last for days. `0:00 0.5 94 5`, `24:00 0.5 94 5` has 85,546 doubtful seconds and not one of dew or frost. Of 5,000 half days with a dew point drifting between -3 and 2 °C, 31% had over an hour of doubt in a row. The rows are flagged, but a winter's mean leaves that weather out. NOTES.md gives the rule, while README.md says only that the instrument plunges to be sure.
+2. **Should README.md say that `humidity` can be over 100?** It says so only of `humidity_ice`. With `0:00 -62 100 100`, `3:00 -62 100 100` and `--csv 3600`, every row is `ok` with 102.5 to 102.7, and a dew point 0.2 °C above the air. That's within the stated accuracy, but dirt always pushes it the same way, so averaging doesn't remove it. Dirt of 20 gives 100.5. The weather's own column refuses anything over 100.
+3. **Should `--bake-every 28800`, `43200` and `86400` get back onto the clock sooner?** They share the trouble in question 4 above, which README.md and NOTES.md describe only for 14400. With `23:31 -12 80 5`, `300:00 -12 80 5` and `--bake-every 86400`, the four-hour bake passes over ten midnights in a row, and the first one kept is at 264:00:00. With 17280 and 21600, the second time is kept.
+
+### What else I tried, and found right
+- **"As before" without the option:** 2,000 drawn histories with mishaps give the same bytes as the build at b776349, as a log, a trace and a series.
+- **The log's own rules:** in those histories, half of them with `--bake-every`, the changes of state, the readings that `--every` picks, and the count and longest of the cleaning gaps all match what I worked out from `--trace` and `--every 1`.
+- **Drifting weather:** 30,000 half days with dew points from -59 to 20 °C, moving by up to 4 °C an hour. None had a fault, and the longest wait for a reading was 20 minutes. A point that moves by 7 °C an hour is settling, as it should be.
+- **Just below freezing:** a fine grid of still dew points from -1.6 to 0.3 °C, in air up to 32 °C. There was no fault or early bake, and the longest wait was 22 minutes.
+- **The edges of reach:** at the limit of the cooler, a reading or a fault came within 20 minutes. With frost points from -60.4 to -65 °C, the longest wait was 31 minutes, bake included.
+- **Searches for the worst history before still weather:** none gave a false fault or an hour without a reading. They left out the bug's own weather, so near freezing the dirt was at most 20. A dead cooler was a fault within 33 minutes if the dew point was 3 °C or more below the air, and air that's too dry within 51.
+- **A cooler that comes back during a bake,** in air up to 50 °C, overshoots to 94 °C, which is still on the thermometer's scale.
+- **Files:** a link, a pipe, the example cut short at every byte, and each kind of output fed back in, which is refused. A 180-day winter with a row for every second (364 MB) takes 3 seconds and 1.6 GB. README.md's three examples match.
