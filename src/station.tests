@@ -683,3 +683,11 @@ test "an hour of still weather gives a reading, even if the clock calls just as 
 
   expect 3000 < longest < 3600
 }
+
+test "thick ice on a dirty mirror, just below freezing, gives a reading within the hour" {
+  outage = "0:00 -5 100 100\n2:00 -5 100 100 cooler_dead\n2:30 0 97.8 100\n5:00 0 97.8 100"
+  thaw = "0:00 -30 80 100\n2:30 -30 80 100\n2:32 20 25.7 100\n5:00 20 25.7 100"
+  (text, still_from) = each((outage, 150 * 60), (thaw, 152 * 60))
+  expect longest_silence(text, still_from) < 3600
+  _ = checked_run(text, lag_seconds: 10)
+}
