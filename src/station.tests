@@ -691,3 +691,38 @@ test "thick ice on a dirty mirror, just below freezing, gives a reading within t
   expect longest_silence(text, still_from) < 3600
   _ = checked_run(text, lag_seconds: 10)
 }
+
+// Any interval that the option takes, or none if the day doesn't divide that way.
+fn drawn_interval(edit rng: random.Rng) -> BakeInterval? {
+  BakeInterval.of(86_400 / rng.between(1, 24))
+}
+
+// Dirt misleads the regulator most when it has gathered for hours and the film is thick, and near
+// freezing a small error decides between melting and freezing.
+test "with hours of dirt, any film and any clock, an hour of still weather gives a reading" {
+  set_time_limit(120s)
+  var rng = random.new(1)
+  for _ in 0..1500 {
+    var text = "", time = rng.below(86_400)
+    dirt = min(rng.between(0, 200), 100)
+    for length in [rng.between(3600, 4 * 3600), rng.between(1, 600)] {
+      (air, humidity) = measurable_air(edit rng)
+      mishap = if rng.chance(0.3) { rng.choice(weather.Mishap.all) } else { none }
+      text += row(time, air, humidity, dirt, mishap)
+      time += length
+      text += row(time, air, humidity, dirt, mishap)
+      time += rng.between(1, 120)
+    }
+
+    point = match rng.below(4) {
+      0 => -58.0 + 83.0 * rng.float().powi(3)
+      1 => -1.5 + 2.0 * rng.float()
+      else => -0.4 + 0.3 * rng.float()
+    }
+
+    air = point + 25.0 * rng.float()
+    humidity = humidity_for(air, point)
+    text += row(time, air, humidity, dirt) + row(time + 2 * 3600, air, humidity, dirt)
+    expect longest_silence(text, time, rng.next(), drawn_interval(edit rng)) < 3600
+  }
+}
