@@ -15,7 +15,7 @@
 8. A reading comes within four hours of a finished bake, with no sensor's fault in between.
 9. A sound instrument never reports a fault in weather that has been still since its last bake began, with a frost point of at least -59 °C and within 25 °C of the air.
 10. A dead cooler, or air that's clearly too dry to measure, ends in a fault.
-11. Whatever came before, an hour of still weather within reach gives a reading.
+11. Whatever came before, an hour of still weather within reach gives a reading, with any dirt and any `--bake-every`.
 12. In a `--csv` series, every second of the run is in exactly one row and one count, so each count's column adds up to the log's summary for the same weather and seed.
 13. A row's humidity comes only from its own period's dew and frost readings, and never from fewer than the cover asks for.
 14. The instrument runs just the same with or without `--csv`.
@@ -26,7 +26,7 @@
 - One of those times is passed over, and not made up, if a bake is under way or finished less than 30 minutes before, or during `no_thermometer`, `dark_beam` or `bake_failed`. That includes a fault that starts in that very second.
 - Settling after a bake usually takes two or three minutes. It takes up to 23 minutes in warm air with a dew point near -1 °C, and about 25 with a frost point of -59 °C. A film that won't thin can cost over half an hour.
 - One beam can't tell dirt from film, so dirt is limited to 100% a day, which can't pass for a film between two bakes.
-- A film that has been over 2% too thick for 30 minutes is baked off early, unless the fault `out_of_reach` is on.
+- A film that has been over 2% too thick for 30 minutes is baked off early, once no freeze is under way and the fault `out_of_reach` isn't on. A freeze starts those 30 minutes again only if it ends that fault or is given up.
 - Steady means 60 seconds with the film within 2% of its target and the mirror within a span of 0.1 °C. The air must also have moved by at most 0.01 °C in each of the last 10 seconds. The wait for that is settling.
 - A steady film whose state can't be settled is published as `doubtful`, with the mirror's temperature and no humidity.
 - A reading also needs the mirror to have stayed within 0.05 °C of its setpoint, and no colder than -60 °C, for 60 seconds.

@@ -726,3 +726,8 @@ test "with hours of dirt, any film and any clock, an hour of still weather gives
     expect longest_silence(text, time, rng.next(), drawn_interval(edit rng)) < 3600
   }
 }
+
+test "ice that grew under a dead cooler, and is frozen again on its return, has time to thin" {
+  totals = checked_run("0:00 -15 93 20\n0:10 -15 93 20 cooler_dead\n1:50 -15 93 20\n2:30 -15 93 20")
+  expect totals.gaps == 1 and totals.frost > 2000
+}

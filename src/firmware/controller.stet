@@ -44,8 +44,8 @@ const ice_ceiling = -300
 // After a freeze, the regulator's estimate takes this long to recover from the plunge.
 const recovery_seconds = 60
 
-// A film that stays too thick for this long is baked off. It has to be longer than the 21 minutes
-// that a freeze's ice can take to thin in still weather, or baking and freezing would never end.
+// A film that stays too thick for this long is baked off. It has to be longer than the 22 minutes
+// that freezing and thinning can take in still weather, or baking and freezing would never end.
 const longest_thinning_seconds = 1800
 
 type Stage = baking(Bake) | regulating | freezing | resting(Fault)
@@ -210,6 +210,7 @@ fn Machine.step(edit self, sample: Sample, is_bake_time: Bool) -> Output {
   @regulator.observe(second, @evidence.label())
 
   @change_stage(sample, second, is_bake_time)
+  @time_thick_film(second)
   output = @act(sample, second)
   if output.status is :measuring(_) { @has_measured = true }
   @in_stage = tick(@in_stage)
@@ -248,6 +249,7 @@ fn Machine.change_stage(edit self, sample: Sample, second: Observation?, is_bake
       } else if is_called_to_bake or @since_bake >= bake.interval_seconds or @is_overgrown() {
         @enter(:baking(Bake()))
       } else if second is some(seen) and @should_freeze(seen) {
+        if @is_out_of_reach { @too_thick = 0 }
         @enter(:freezing)
       }
     }
@@ -258,7 +260,11 @@ fn Machine.change_stage(edit self, sample: Sample, second: Observation?, is_bake
         @enter(:baking(Bake()))
       } else if @evidence.label() == :frost or @in_stage >= longest_freeze_seconds {
         @since_freeze = 0
-        if @evidence.label() != :frost { @since_failed_freeze = 0 }
+        if @evidence.label() != :frost {
+          @since_failed_freeze = 0
+          @too_thick = 0
+        }
+
         @enter(:regulating)
       }
     }
@@ -268,6 +274,14 @@ fn Machine.change_stage(edit self, sample: Sample, second: Observation?, is_bake
       if has_cleared or @in_stage >= retry_seconds { @enter(:baking(Bake())) }
     }
   }
+}
+
+// The count runs on through a freeze, or a film that's melted and frozen over and over would never
+// be baked off. Only a freeze that ends `out_of_reach` or is given up starts it again, since then
+// the cooler may have had no chance to thin the film.
+fn Machine.time_thick_film(edit self, second: Observation?) {
+  is_too_thick = second is some(seen) and seen.film > target_film + steadiness.film_tolerance
+  @too_thick = if is_too_thick and @stage is :regulating | :freezing { tick(@too_thick) } else { 0 }
 }
 
 // Ice hardly thins in very dry air, or with its frost point just under the ceiling. But if the
@@ -296,7 +310,6 @@ fn Machine.enter(edit self, stage: Stage) {
   @in_stage = 0
   @out_of_control = 0
   @under_control = 0
-  @too_thick = 0
   @is_out_of_reach = false
 }
 
@@ -328,8 +341,6 @@ fn Machine.regulate(edit self, seen: Observation) -> Drive {
     (setpoint - seen.mirror).abs() <= tracking_tolerance and seen.mirror >= lowest_reading
   @under_control = if is_controlled { tick(@under_control) } else { 0 }
   @out_of_control = if is_controlled { 0 } else { tick(@out_of_control) }
-  is_too_thick = seen.film > target_film + steadiness.film_tolerance
-  @too_thick = if is_too_thick { tick(@too_thick) } else { 0 }
   @is_out_of_reach = not is_controlled and (@is_out_of_reach or @has_lost_patience(seen, setpoint))
   @thermostat.drive_toward(setpoint, seen.mirror)
 }

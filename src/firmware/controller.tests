@@ -229,6 +229,27 @@ test "after a freeze that worked, a new film is frozen on the same terms as the 
   expect again.seconds_freezing(300, film) == first.seconds_freezing(300, film)
 }
 
+test "freezes that work don't put off the bake of a film that stays too thick" {
+  thick = Sample { ..misted, mirror: -41_000, beam: 595_000 }
+  var controller = freshly_baked()
+  controller.stays(:settling, 100, thick)
+  for _ in 0..17 {
+    // A second at zero puts the ice in doubt.
+    expect controller.seconds_freezing(1, Sample { ..thick, mirror: 0 }) == [0]
+    controller.stays(:settling, 99, thick)
+  }
+
+  controller.stays(:cleaning, 1, thick)
+}
+
+test "a thick film isn't baked off when a dead cooler's freeze interrupts its fault" {
+  stuck = Sample { ..supercooled, beam: 300_000 }
+  var controller = freshly_baked()
+  for _ in 0..3 * 3600 {
+    expect controller.step(stuck).status is :settling | :fault(:out_of_reach)
+  }
+}
+
 test "a dark beam ends a freeze at once" {
   var controller = freshly_baked()
   expect controller.seconds_freezing(60, supercooled).last() == 59
