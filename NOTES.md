@@ -1,8 +1,7 @@
 # Notes
 
 ## Open questions
-- Should `--bake-every` replace the bake that's due four hours after the last? The ticket doesn't say, and rules 6, 8 and 11 depend on that bake, so it stays. Above 14400, that means bakes between the clock's times.
-- With `--bake-every 14400`, should the four-hour bake pass over the next time? By the ticket's 30 minutes it does, and so does each one after it. So one bake in the half hour before a time keeps them all off the clock for days: 9.5 days in a run that starts at 3:31. The ways out are to let the clock's bake follow it anyway, to bake earlier, or to withhold readings until the time. 10800 or less is never affected.
+None.
 
 ## Rules that always hold
 1. A reading is published only after both film and temperature have stayed steady for the required time.
@@ -12,7 +11,7 @@
 5. The mirror is never heated or cooled while its thermometer is out.
 6. A published humidity is the air's real humidity, to within the instrument's accuracy.
 7. The dry beam is only taken from a hot mirror with a level beam, at the end of a bake.
-8. A reading comes within four hours of a finished bake, with no sensor's fault in between.
+8. No reading comes four hours or more after the last finished bake, or with a sensor's fault in between.
 9. A sound instrument never reports a fault in weather that has been still since its last bake began, with a frost point of at least -59 °C and within 25 °C of the air.
 10. A dead cooler, or air that's clearly too dry to measure, ends in a fault.
 11. Whatever came before, an hour of still weather within reach gives a reading, with any dirt and any `--bake-every`.
@@ -20,10 +19,13 @@
 13. A row's humidity comes only from its own period's dew and frost readings, and never from fewer than the cover asks for.
 14. The instrument runs just the same with or without `--csv`.
 15. With `--bake-every`, a bake begins at every multiple of its seconds from 0:00 that isn't passed over, however long the run. Without it, the clock has no effect on the instrument.
+16. A four-hour bake that works never causes one of the clock's times to be passed over.
 
 ## Other rules
-- The instrument starts with a bake. A bake ends once the mirror is at least 75 °C and the beam has been level for 5 seconds. The next is due four hours later, unless one of `--bake-every`'s times comes first.
-- One of those times is passed over, and not made up, if a bake is under way or finished less than 30 minutes before, or during `no_thermometer`, `dark_beam` or `bake_failed`. That includes a fault that starts in that very second.
+- The instrument starts with a bake. A bake ends once the mirror is at least 75 °C and the beam has been level for 5 seconds. The next is due four hours later, with any `--bake-every`, unless one of its times comes first.
+- A four-hour bake that would be due less than an hour before one of those times begins exactly an hour before that time instead. One that's due at the time itself, or an hour or more before it, isn't moved.
+- A moved bake begins in that very second, even during a forced freeze, while one that isn't moved waits up to a minute for the freeze to end. It doesn't restart a bake, or end or retry `no_thermometer`, `dark_beam` or `bake_failed`.
+- One of the clock's times is passed over, and not made up, if a bake is under way or finished less than 30 minutes before, or during `no_thermometer`, `dark_beam` or `bake_failed`. That includes a fault that starts in that very second.
 - Settling after a bake usually takes two or three minutes. It takes up to 23 minutes in warm air with a dew point near -1 °C, and about 25 with a frost point of -59 °C. A film that won't thin can cost over half an hour.
 - One beam can't tell dirt from film, so dirt is limited to 100% a day, which can't pass for a film between two bakes.
 - A film that has been over 2% too thick for 30 minutes is baked off early, once no freeze is under way and the fault `out_of_reach` isn't on. A freeze starts those 30 minutes again only if it ends that fault or is given up.
@@ -39,7 +41,7 @@
 - A bake that runs out of time gives `dark_beam` if the beam was dark in any of its seconds, and otherwise `bake_failed`. If the beam is back by then, that fault lasts one second.
 - The fault `out_of_reach` starts when the mirror has been off its setpoint or below -60 °C for 10 minutes, as with very dry air or a dead cooler. The cooler keeps trying. The fault ends, and its 10 minutes start again, when the mirror is back or a freeze or a bake begins.
 - Before the first reading after a bake, that fault is held back while the film is 50% to 102% of its target, and the mirror is below -40 °C and less than 1 °C above its setpoint. The wait is settling, and ends 30 minutes after the bake. If there's no reading by then, the fault starts if the mirror has been off its setpoint or below -60 °C for the last 5 minutes.
-- A bake on the clock outranks an `out_of_reach` that would start in the same second, so that fault waits until after the bake.
+- A bake on the clock, or a moved one, outranks an `out_of_reach` that would start in the same second, so that fault waits until after the bake.
 - A fault is part of the result, so the command still exits with 0.
 - The first reading after a break, or with a new label, is printed at once, whatever `--every` says.
 - In the summary, a cleaning gap runs from the start of a bake to the next reading or fault. Another bake in that time is part of the same gap.
