@@ -1,4 +1,5 @@
 // Wires the firmware to the simulated mirror, and runs them through a weather history.
+import ./firmware/bake { Chime }
 import ./firmware/controller { Controller, Output }
 import ./firmware/device { Sample }
 import ./firmware/status { Status }
@@ -39,8 +40,8 @@ pub fn run<E>(
   }
 
   // The clock calls for a bake at each multiple of the interval from 0:00, and at no other time.
-  claim before Controller.step(_, _, is_called) {
-    is_called
+  claim before Controller.step(_, _, chime) {
+    (chime == :bake_time)
       == (bake_every is some(interval)
         and (history.rows[0].time + Controller.step.calls.size) % interval == 0)
   }
@@ -60,8 +61,7 @@ pub fn run<E>(
 
       conditions = weather.between(from, to, time)
       sample = rig.sample(conditions)
-      is_bake_time = bake_every is some(interval) and time % interval == 0
-      output = firmware.step(sample, is_bake_time)
+      output = firmware.step(sample, chime_at(time, bake_every))
       totals.count(output.status)
       show(Second { time, conditions, sample, output }, rig, visit)
       rig.advance(output.drive, conditions)
@@ -69,6 +69,19 @@ pub fn run<E>(
   }
 
   totals
+}
+
+// Hourly times need no notice, since each one already starts any bake that a notice would.
+fn chime_at(time: Time, bake_every: BakeInterval?) -> Chime {
+  interval = bake_every else return :quiet
+  to_go = interval - time % interval
+  if to_go == interval {
+    :bake_time
+  } else if to_go == bake.notice_seconds {
+    :hour_to_go
+  } else {
+    :quiet
+  }
 }
 
 // A claim can't name a callback's calls, so they all go through this.

@@ -579,6 +579,10 @@ test "whatever the weather, a bake begins at each of the clock's times that isn'
       (age, is_time) = (second.time - finished, second.time % interval == 0)
       if now is :measuring(_) { expect age < 4 * 3600 }
 
+      // How long before the clock's next time the four-hour bake would be due.
+      to_go = interval - second.time % interval
+      lead = second.time + to_go - (finished + 4 * 3600)
+
       if before is :cleaning or is_resting(before) or is_resting(now) {
         if is_time {
           seen.add(if before is :cleaning { "baking" } else { "resting" })
@@ -593,6 +597,9 @@ test "whatever the weather, a bake begins at each of the clock's times that isn'
           :settling => "settling"
           else => "out of reach"
         })
+      } else if to_go == 3600 and 0 < lead < 3600 {
+        expect now is :cleaning
+        seen.add("moved")
       } else if now is :cleaning {
         // Only four hours, or a film that has kept the readings away for 30 minutes, excuse this.
         expect age >= 4 * 3600 or silence >= 1800
@@ -603,7 +610,7 @@ test "whatever the weather, a bake begins at each of the clock's times that isn'
     })
   }
 
-  expect seen.size == 6
+  expect seen.size == 7
 }
 
 // The minute in which each bake begins.
@@ -623,9 +630,9 @@ test "times over four hours apart leave the four-hour bake in between, so dirt s
   expect checked_run(text, bake_every: 86_400).frost > 88_000
 }
 
-test "the four-hour bake also comes when a time was passed over, and can pass over the next" {
+test "after a time was passed over, the four-hour bake comes an hour before the next" {
   text = "3:50 -12 80 5\n12:30 -12 80 5"
-  expect bake_minutes(text, 14_400) == [230, 470, 710]
+  expect bake_minutes(text, 14_400) == [230, 420, 480, 720]
 }
 
 test "a film that won't thin is still baked off early, which doesn't move the later times" {

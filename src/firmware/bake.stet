@@ -14,6 +14,21 @@ pub const interval_seconds = 4 * 3600
 // The clock's call for a bake is passed over until this long after the last one finished.
 pub const spacing_seconds = 30 * 60
 
+// What the station's clock says in one second: that it's one of its times for a bake, that one is
+// exactly `notice_seconds` away, or neither.
+pub type Chime = bake_time | hour_to_go | quiet
+pub const notice_seconds = 3600
+
+// Whether the chime starts a bake, this long after the last one finished. A four-hour bake that
+// would be due in the hour before the clock's time is brought forward, so as not to pass it over.
+pub fn Chime.calls_for_bake(self, since_bake: Int) -> Bool {
+  match self {
+    :bake_time => since_bake >= spacing_seconds
+    :hour_to_go => interval_seconds - notice_seconds < since_bake < interval_seconds
+    :quiet => false
+  }
+}
+
 const hot_enough = 75_000
 const plateau_seconds = 5
 const plateau_counts = 200

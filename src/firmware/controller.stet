@@ -1,9 +1,9 @@
 // The firmware's state machine. It's stepped once a second, and knows only what its samples say
-// and whether the station's clock calls for a bake.
+// and how the station's clock chimes.
 must not panic
 
 import ./air { Air, has_stayed_calm }
-import ./bake { Bake }
+import ./bake { Bake, Chime }
 import ./device { Drive, Light, Sample, Temperature }
 import ./journal { Entry, finishes_bake, is_at_work, is_undisturbed_since_bake, passes_over }
 import ./observation { Observation, certain_film, dimmest_beam, target_film }
@@ -120,7 +120,7 @@ pub fn Controller.new() -> Controller {
   Controller {}
 }
 
-pub fn Controller.step(edit self, sample: Sample, is_bake_time: Bool = false) -> Output {
+pub fn Controller.step(edit self, sample: Sample, chime: Chime = :quiet) -> Output {
   claim never allocates
   claim @journal == old @journal + [Entry { sample, status: result.status }]
   claim @past() == (old self).past() + [observation.from_sample(sample, (old self).dry_beam())]
@@ -170,7 +170,7 @@ pub fn Controller.step(edit self, sample: Sample, is_bake_time: Bool = false) ->
   claim if result.status is :measuring(reading) { reading.mirror >= -60_000 }
 
   // When the clock calls, a bake begins in that very second, unless the time is passed over.
-  claim if is_bake_time and not passes_over(old @journal, sample) {
+  claim if chime == :bake_time and not passes_over(old @journal, sample) {
     result.status is :cleaning and @cleaning_streak() == 1
   }
 
@@ -187,7 +187,7 @@ pub fn Controller.step(edit self, sample: Sample, is_bake_time: Bool = false) ->
     result.drive == 0 and result.status is :fault(:no_thermometer)
   }
 
-  output = @machine.step(sample, is_bake_time)
+  output = @machine.step(sample, chime)
   @journal = proof_only(@journal + [Entry { sample, status: output.status }])
   output
 }
@@ -198,18 +198,18 @@ pub fn ignores_time_passed_over(controller: Controller, sample: Sample) -> Proof
   claim if passes_over(controller.journal, sample) { result }
 
   var called = copy controller.machine, left_alone = copy controller.machine
-  is_same_output = called.step(sample, true) == left_alone.step(sample, false)
+  is_same_output = called.step(sample, :bake_time) == left_alone.step(sample, :quiet)
   proof_only(is_same_output and identical(called, left_alone))
 }
 
-fn Machine.step(edit self, sample: Sample, is_bake_time: Bool) -> Output {
+fn Machine.step(edit self, sample: Sample, chime: Chime) -> Output {
   second = observation.from_sample(sample, @dry_beam)
   @window.observe(second)
   @evidence.observe(second)
   @air.observe(sample.air)
   @regulator.observe(second, @evidence.label())
 
-  @change_stage(sample, second, is_bake_time)
+  @change_stage(sample, second, chime)
   @time_thick_film(second)
   output = @act(sample, second)
   if output.status is :measuring(_) { @has_measured = true }
@@ -221,11 +221,11 @@ fn Machine.step(edit self, sample: Sample, is_bake_time: Bool) -> Output {
   output
 }
 
-fn Machine.change_stage(edit self, sample: Sample, second: Observation?, is_bake_time: Bool) {
+fn Machine.change_stage(edit self, sample: Sample, second: Observation?, chime: Chime) {
   mirror = sample.mirror else return @enter(:resting(:no_thermometer))
   is_dark = sample.beam < dimmest_beam
   if is_dark { @since_dark = 0 }
-  is_called_to_bake = is_bake_time and @since_bake >= bake.spacing_seconds
+  is_called_to_bake = chime.calls_for_bake(@since_bake)
   match @stage {
     :baking(so_far) => {
       progress = so_far.after(mirror, sample.beam)

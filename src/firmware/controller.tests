@@ -257,9 +257,7 @@ test "a dark beam ends a freeze at once" {
 }
 
 // A second in which the clock calls for a bake.
-fn Controller.at_bake_time(edit self, sample: Sample) -> Status {
-  @step(sample, is_bake_time: true).status
-}
+fn Controller.at_bake_time(edit self, sample: Sample) -> Status { @step(sample, :bake_time).status }
 
 test "the clock starts a bake at once, while measuring, settling or out of reach" {
   (sample, before) = each(
@@ -321,6 +319,52 @@ test "a sensor's fault outranks the clock, from its very first second" {
   _ = controller.after(2000, misted)
   _ = controller.after(30, each(misted, supercooled))  // The second starts a freeze.
   for _ in 0..600 {
-    expect controller.step(sample, is_bake_time: true) == Output { drive: 0, status: :fault(fault) }
+    expect controller.step(sample, :bake_time) == Output { drive: 0, status: :fault(fault) }
   }
+}
+
+test "an hour before the clock's time, a bake is moved only if it would be due within that hour" {
+  seconds = each(1800, 3 * 3600, 3 * 3600 + 1, 4 * 3600 - 1)
+  var controller = freshly_baked()
+  _ = controller.after(seconds - 1, misted)
+  expect (controller.step(misted, :hour_to_go).status == :cleaning) == (seconds > 3 * 3600)
+}
+
+test "a moved bake starts at once, while settling, freezing or out of reach" {
+  (sample, seconds, before) = each(
+    (Sample { ..misted, beam: 605_000 }, 30, Status.settling),
+    (supercooled, 30, Status.settling),
+    (Sample { ..hot_and_dry, mirror: -45_000 }, 700, Status.fault(:out_of_reach)),
+  )
+
+  var controller = freshly_baked()
+  _ = controller.after(3 * 3600, misted)
+  expect controller.after(seconds, sample) == before
+  expect (controller.machine.stage is :freezing) == (sample == supercooled)
+  expect controller.step(sample, :hour_to_go).status == :cleaning
+  controller.stays(:cleaning, 5, hot_and_dry)
+  controller.stays(:settling, 1, hot_and_dry)
+}
+
+test "a bake that's due exactly an hour before the time isn't moved, so it waits for a freeze" {
+  var controller = freshly_baked()
+  _ = controller.after(4 * 3600 - 31, misted)
+  expect controller.seconds_freezing(30, supercooled).last() == 29
+  expect controller.step(supercooled, :hour_to_go).status == :settling
+}
+
+test "a moved bake doesn't restart a bake, end a sensor's fault or hurry a retry" {
+  (sample, fault) = each((misted, Fault.bake_failed), (dark, Fault.dark_beam))
+  var controller = freshly_baked()
+  _ = controller.after(3 * 3600, misted)
+  expect controller.step(misted, :hour_to_go).status == :cleaning
+  for _ in 0..89 {
+    expect controller.step(sample, :hour_to_go).status == :cleaning
+  }
+
+  for _ in 0..600 {
+    expect controller.step(sample, :hour_to_go).status == :fault(fault)
+  }
+
+  controller.stays(:cleaning, 1, sample)
 }
