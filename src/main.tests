@@ -523,3 +523,218 @@ test "a mistake in --bake-every exits with 2, and names the option" with scenari
     expect refused.stderr.contains("--bake-every")
   })
 }
+
+test "a run that starts just before a time is on the clock from the next" with scenarios {
+  expect_clocked_log(
+    14400,
+    "3:31 -12 80 5\n12:10 -12 80 5",
+    """
+      #     time  what      mirror_c   vapor_pa  humidity
+         3:31:00  cleaning
+         3:31:14  settling
+         3:33:06  measuring
+         3:33:06  frost      -13.149    195.839     80.0%
+         7:00:00  cleaning
+         7:00:30  settling
+         7:02:22  measuring
+         7:02:22  frost      -13.148    195.857     80.0%
+         8:00:00  cleaning
+         8:00:25  settling
+         8:02:17  measuring
+         8:02:17  frost      -13.145    195.911     80.0%
+        12:00:00  cleaning
+        12:00:31  settling
+        12:02:24  measuring
+        12:02:24  frost      -13.148    195.857     80.0%
+      # 31140 s: 30591 measuring, 449 settling, 100 cleaning, 0 fault
+      # measuring: 0 s dew, 30591 s frost, 0 s doubtful
+      # cleaning gaps: 4, the longest 144 s
+      """,
+  )
+}
+
+test "a time that a fault's bake passed over is the only one lost" with scenarios {
+  expect_clocked_log(
+    14400,
+    "0:00 10 80 5\n7:35 10 80 5 beam_blocked\n7:40 10 80 5\n16:10 10 80 5",
+    """
+      #     time  what      mirror_c   vapor_pa  humidity
+         0:00:00  cleaning
+         0:00:11  settling
+         0:02:07  measuring
+         0:02:07  dew          6.707    980.909     80.0%
+         4:00:00  cleaning
+         4:00:29  settling
+         4:02:29  measuring
+         4:02:29  dew          6.706    980.842     80.0%
+         7:35:00  fault dark_beam
+         7:40:00  cleaning
+         7:40:26  settling
+         7:42:25  measuring
+         7:42:25  dew          6.702    980.574     80.0%
+        11:00:00  cleaning
+        11:00:28  settling
+        11:02:28  measuring
+        11:02:28  dew          6.702    980.574     80.0%
+        12:00:00  cleaning
+        12:00:23  settling
+        12:02:22  measuring
+        12:02:22  dew          6.703    980.641     80.0%
+        16:00:00  cleaning
+        16:00:29  settling
+        16:02:29  measuring
+        16:02:29  dew          6.704    980.708     80.0%
+      # 58200 s: 57040 measuring, 714 settling, 146 cleaning, 300 fault
+      # measuring: 57040 s dew, 0 s frost, 0 s doubtful
+      # cleaning gaps: 6, the longest 149 s
+      """,
+  )
+}
+
+test "only the last four-hour bake before midnight is moved" with scenarios {
+  expect_clocked_log(
+    86400,
+    "23:31 -12 80 5\n48:10 -12 80 5",
+    """
+      #     time  what      mirror_c   vapor_pa  humidity
+        23:31:00  cleaning
+        23:31:14  settling
+        23:33:06  measuring
+        23:33:06  frost      -13.149    195.839     80.0%
+        27:31:14  cleaning
+        27:31:45  settling
+        27:33:37  measuring
+        27:33:37  frost      -13.148    195.857     80.0%
+        31:31:45  cleaning
+        31:32:16  settling
+        31:34:08  measuring
+        31:34:08  frost      -13.149    195.839     80.0%
+        35:32:16  cleaning
+        35:32:47  settling
+        35:34:39  measuring
+        35:34:39  frost      -13.152    195.786     80.0%
+        39:32:47  cleaning
+        39:33:18  settling
+        39:35:11  measuring
+        39:35:11  frost      -13.145    195.911     80.0%
+        43:33:18  cleaning
+        43:33:49  settling
+        43:35:41  measuring
+        43:35:41  frost      -13.148    195.857     80.0%
+        47:00:00  cleaning
+        47:00:30  settling
+        47:02:22  measuring
+        47:02:22  frost      -13.148    195.857     80.0%
+        48:00:00  cleaning
+        48:00:22  settling
+        48:02:13  measuring
+        48:02:13  frost      -13.148    195.857     80.0%
+      # 88740 s: 87623 measuring, 896 settling, 221 cleaning, 0 fault
+      # measuring: 0 s dew, 87623 s frost, 0 s doubtful
+      # cleaning gaps: 8, the longest 144 s
+      """,
+  )
+}
+
+test "a bake that's due at the time itself isn't moved" with scenarios {
+  expect_clocked_log(
+    14400,
+    "3:59:46 -12 80 5\n8:10 -12 80 5",
+    """
+      #     time  what      mirror_c   vapor_pa  humidity
+         3:59:46  cleaning
+         4:00:00  settling
+         4:01:52  measuring
+         4:01:52  frost      -13.149    195.839     80.0%
+         8:00:00  cleaning
+         8:00:31  settling
+         8:02:23  measuring
+         8:02:23  frost      -13.148    195.857     80.0%
+      # 15014 s: 14745 measuring, 224 settling, 45 cleaning, 0 fault
+      # measuring: 0 s dew, 14745 s frost, 0 s doubtful
+      # cleaning gaps: 2, the longest 143 s
+      """,
+  )
+}
+
+test "a bake that's due a second before the time is moved" with scenarios {
+  expect_clocked_log(
+    14400,
+    "3:59:45 -12 80 5\n8:10 -12 80 5",
+    """
+      #     time  what      mirror_c   vapor_pa  humidity
+         3:59:45  cleaning
+         3:59:59  settling
+         4:01:51  measuring
+         4:01:51  frost      -13.149    195.839     80.0%
+         7:00:00  cleaning
+         7:00:27  settling
+         7:02:19  measuring
+         7:02:19  frost      -13.151    195.804     80.0%
+         8:00:00  cleaning
+         8:00:22  settling
+         8:02:14  measuring
+         8:02:14  frost      -13.149    195.839     80.0%
+      # 15015 s: 14616 measuring, 336 settling, 63 cleaning, 0 fault
+      # measuring: 0 s dew, 14616 s frost, 0 s doubtful
+      # cleaning gaps: 3, the longest 139 s
+      """,
+  )
+}
+
+test "a bake is moved to an hour before the time, even if that isn't on the hour" with scenarios {
+  expect_clocked_log(
+    17280,
+    "0:00 6 85 5\n5:00 6 85 5",
+    """
+      #     time  what      mirror_c   vapor_pa  humidity
+         0:00:00  cleaning
+         0:00:12  settling
+         0:02:04  measuring
+         0:02:04  dew          3.667    794.148     85.0%
+         3:48:00  cleaning
+         3:48:26  settling
+         3:50:22  measuring
+         3:50:22  dew          3.668    794.203     85.0%
+         4:48:00  cleaning
+         4:48:23  settling
+         4:50:19  measuring
+         4:50:19  dew          3.671    794.371     85.0%
+      # 18000 s: 17595 measuring, 344 settling, 61 cleaning, 0 fault
+      # measuring: 17595 s dew, 0 s frost, 0 s doubtful
+      # cleaning gaps: 3, the longest 142 s
+      """,
+  )
+}
+
+test "a series has the moved bake too" with scenarios {
+  expect_series(
+    "--bake-every 28800 --csv 3600",
+    "3:40 -20 70 5\n9:00 -20 70 5",
+    """
+      3:00:00,-20.00,,,,,,partial,0,1064,0,120,16,0
+      4:00:00,-20.00,88.184,-24.07,-21.64,70.0,85.4,ok,0,3600,0,0,0,0
+      5:00:00,-20.00,88.184,-24.07,-21.64,70.0,85.4,ok,0,3600,0,0,0,0
+      6:00:00,-20.00,88.184,-24.07,-21.64,70.0,85.4,ok,0,3600,0,0,0,0
+      7:00:00,-20.00,88.184,-24.07,-21.64,70.0,85.4,ok,0,3448,0,120,32,0
+      8:00:00,-20.00,88.183,-24.07,-21.64,70.0,85.4,ok,0,3456,0,120,24,0
+      """,
+  )
+}
+
+test "without the option, no bake is moved" with scenarios {
+  expect_log("3:31 -12 80 5\n8:10 -12 80 5", 360000, """
+    #     time  what      mirror_c   vapor_pa  humidity
+       3:31:00  cleaning
+       3:31:14  settling
+       3:33:06  measuring
+       3:33:06  frost      -13.149    195.839     80.0%
+       7:31:14  cleaning
+       7:31:45  settling
+       7:33:37  measuring
+       7:33:37  frost      -13.148    195.857     80.0%
+    # 16740 s: 16471 measuring, 224 settling, 45 cleaning, 0 fault
+    # measuring: 0 s dew, 16471 s frost, 0 s doubtful
+    # cleaning gaps: 2, the longest 143 s
+    """)
+}
