@@ -738,3 +738,44 @@ test "ice that grew under a dead cooler, and is frozen again on its return, has 
   totals = checked_run("0:00 -15 93 20\n0:10 -15 93 20 cooler_dead\n1:50 -15 93 20\n2:30 -15 93 20")
   expect totals.gaps == 1 and totals.frost > 2000
 }
+
+// The clock's times at which no bake began.
+fn times_missed(text: Str, interval: BakeInterval, seed: u64 = 1) -> List<Int> {
+  var missed = List<Int>(), was_cleaning = false
+  _ = run(weather.parse(text), seed, interval, (second, _) => {
+    is_cleaning = second.output.status is :cleaning
+    if second.time % interval == 0 and (was_cleaning or not is_cleaning) {
+      missed.push(second.time)
+    }
+
+    was_cleaning = is_cleaning
+  })
+
+  missed
+}
+
+test "one time that's passed over doesn't lose the clock for days" {
+  set_time_limit(120s)
+  outage = "0:00 10 80 5\n7:35 10 80 5 beam_blocked\n7:40 10 80 5\n400:00 10 80 5"
+  expect times_missed(outage, 14_400) == [8 * 3600]
+  for interval in [28_800, 43_200, 86_400] {
+    expect times_missed("23:31 -12 80 5\n300:00 -12 80 5", interval) == [24 * 3600]
+  }
+}
+
+// With sound hardware and still air, only the run's first bake has any excuse.
+test "wherever the four-hour bakes fall, they never cause a time to be passed over" {
+  set_time_limit(120s)
+  interval = each(14_400, 17_280, 21_600, 28_800, 43_200, 86_400)
+  var rng = random.new(u64(interval))
+  for _ in 0..40 {
+    // Air at 30 degrees has a freeze that's given up every half hour, which can hold a bake back.
+    (air, humidity) = if rng.chance(0.3) { (30.0, 10.0) } else { measurable_air(edit rng) }
+
+    // This puts a four-hour bake in the two hours before the time, or just after it.
+    time = 2 * 86_400
+    start = time - interval / 14_400 * 14_400 - rng.between(-300, 7200)
+    text = row(start, air, humidity, 100) + row(time + 1, air, humidity, 100)
+    expect times_missed(text, interval, rng.next()).all(missed => missed < start + 1890)
+  }
+}

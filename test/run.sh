@@ -74,3 +74,18 @@ for interval in 3600 10800 14400; do
     END { exit failed || !(bakes == 4320 * 3600 / interval && totals == 2) }
   ' out
 done
+
+# A winter that starts just before a time passes that one over, and keeps all the others.
+{ echo "23:31 8 75 50"; tail -n +25 winter; } > late
+for interval in 14400 86400; do
+  "$PROGRAM" late --bake-every "$interval" --every 3600 > out
+
+  awk -v hours="$((interval / 3600))" '
+    $2 == "cleaning" && $1 ~ /:00:00$/ && $1 % hours == 0 { kept++ }
+
+    END {
+      times = (4320 - 24) / hours - 1
+      if (kept != times) { print "expected " times " times to be kept, not " kept; exit 1 }
+    }
+  ' out
+done
