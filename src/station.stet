@@ -46,6 +46,14 @@ pub fn run<E>(
         and (history.rows[0].time + Controller.step.calls.size) % interval == 0)
   }
 
+  // It gives notice exactly an hour before each of those times, unless that's one of them too.
+  claim before Controller.step(_, _, chime) {
+    (chime == :hour_to_go)
+      == (chime != :bake_time
+        and bake_every is some(interval)
+        and (history.rows[0].time + Controller.step.calls.size + 3600) % interval == 0)
+  }
+
   rows = history.rows
   var rig = Mirror(rows[0].conditions.air_celsius, seed), firmware = Controller(), totals = Tally()
   for next in 1..rows.size {

@@ -5,7 +5,9 @@ must not panic
 import ./air { Air, has_stayed_calm }
 import ./bake { Bake, Chime }
 import ./device { Drive, Light, Sample, Temperature }
-import ./journal { Entry, finishes_bake, is_at_work, is_undisturbed_since_bake, passes_over }
+import ./journal {
+  Entry, finishes_bake, is_at_work, is_undisturbed_since_bake, moves_bake, passes_over,
+}
 import ./observation { Observation, certain_film, dimmest_beam, target_film }
 import ./phase { Evidence, is_surely_ice, is_surely_water }
 import ./regulator { Regulator, coldest_setpoint }
@@ -174,6 +176,11 @@ pub fn Controller.step(edit self, sample: Sample, chime: Chime = :quiet) -> Outp
     result.status is :cleaning and @cleaning_streak() == 1
   }
 
+  // So does a four-hour bake that's moved to an hour before the clock's time.
+  claim if chime == :hour_to_go and moves_bake(old @journal, sample) {
+    result.status is :cleaning and @cleaning_streak() == 1
+  }
+
   // Cleaning never goes on for more than 90 seconds in a row.
   claim @cleaning_streak()
     == if result.status is :cleaning { (old self).cleaning_streak() + 1 } else { 0 }
@@ -193,12 +200,13 @@ pub fn Controller.step(edit self, sample: Sample, chime: Chime = :quiet) -> Outp
 }
 
 // A time that's passed over leaves no trace, so it can't be made up later, or move a bake or a
-// retry.
-pub fn ignores_time_passed_over(controller: Controller, sample: Sample) -> ProofOnly<Bool> {
-  claim if passes_over(controller.journal, sample) { result }
+// retry. Nor does the chime an hour before, unless it moves the four-hour bake.
+pub fn ignores_chime(controller: Controller, sample: Sample, chime: Chime) -> ProofOnly<Bool> {
+  claim if chime == :bake_time and passes_over(controller.journal, sample) { result }
+  claim if chime == :hour_to_go and not moves_bake(controller.journal, sample) { result }
 
   var called = copy controller.machine, left_alone = copy controller.machine
-  is_same_output = called.step(sample, :bake_time) == left_alone.step(sample, :quiet)
+  is_same_output = called.step(sample, chime) == left_alone.step(sample, :quiet)
   proof_only(is_same_output and identical(called, left_alone))
 }
 

@@ -44,3 +44,11 @@ pub spec fn passes_over(journal: [Entry], sample: Sample) -> Bool {
     or sample.beam < 10_000
     or any at in journal.size - 1799..journal.size { finishes_bake(journal, at) }
 }
+
+// Whether the four-hour bake is moved to the second that follows this journal, if the clock's next
+// time is then an hour away. It would be due within that hour, and no bake or fault is in the way.
+pub spec fn moves_bake(journal: [Entry], sample: Sample) -> Bool {
+  sample.mirror is not none and sample.beam >= 10_000 and any at in 0..journal.size {
+    is_undisturbed_since_bake(journal, at) and journal.size < at + 4 * 3600 < journal.size + 3600
+  }
+}
