@@ -115,9 +115,14 @@ pub spec fn Controller.cleaning_streak(self) -> Int {
   if @machine.stage is :baking(_) { @machine.in_stage } else { 0 }
 }
 
+// How long before the coming second the last bake finished, unless a bake or a rest is under way.
+pub spec fn Controller.bake_age(self) -> Int? {
+  if @machine.stage is :regulating | :freezing { @machine.since_bake } else { none }
+}
+
 pub fn Controller.new() -> Controller {
   claim result.journal == [] and result.past() == [] and result.past_air() == []
-  claim result.cleaning_streak() == 0
+  claim result.cleaning_streak() == 0 and result.bake_age() is none
 
   Controller {}
 }
@@ -179,6 +184,17 @@ pub fn Controller.step(edit self, sample: Sample, chime: Chime = :quiet) -> Outp
   // So does a four-hour bake that's moved to an hour before the clock's time.
   claim if chime == :hour_to_go and moves_bake(old @journal, sample) {
     result.status is :cleaning and @cleaning_streak() == 1
+  }
+
+  // The age is that of the last finished bake, and is never more than a freeze past four hours.
+  claim (@bake_age() is not none) == is_at_work(result.status)
+  claim if @bake_age() is some(age) {
+    age <= 4 * 3600 + 61 and is_undisturbed_since_bake(@journal, @journal.size - age)
+  }
+
+  // It goes up a second at a time, and a chime leaves no bake due within the hour that follows it.
+  claim if @bake_age() is some(age) and age != 1 {
+    (old self).bake_age() == age - 1 and (chime == :quiet or not (3 * 3600 < age - 1 < 4 * 3600))
   }
 
   // Cleaning never goes on for more than 90 seconds in a row.
