@@ -41,7 +41,8 @@ Left alone, the bakes drift by about three minutes a day. With `--bake-every SEC
 - It's an ordinary bake, and begins in that very second, whether the instrument is measuring, settling or `out_of_reach`.
 - The time is passed over, and not made up, if a bake is under way or the last one finished less than 30 minutes before. A bake finishes when the log shows `settling`. It's also passed over in the faults `no_thermometer`, `dark_beam` and `bake_failed`.
 - The run still starts with a bake, those faults still end with one, and a film that won't thin is still baked off early.
-- **A bake still comes four hours after the last one finished,** since older dirt could pass for a film. With 10800 or less, the clock always comes first. Above 14400, there are such bakes between the clock's times. With 14400, they start once a time has been passed over, and each can pass over the next, for days: a run that starts at 3:50 bakes at about 7:50, 11:50 and so on, until they have drifted past the hour.
+- **A bake still comes four hours after the last one finished,** since older dirt could pass for a film. With 10800 or less, the clock always comes first. Above 14400, there are such bakes between the clock's times. With 14400, there's one after a time has been passed over.
+- **If that bake would be due less than an hour before one of the clock's times, it begins exactly an hour before that time instead,** so that the time isn't passed over. With 14400, a run that starts at 3:31 passes over 4:00, and bakes at 7:00, 8:00, 12:00 and so on. A bake that's due at the time itself, or an hour or more before it, isn't moved. The moved bake is an ordinary one, which begins in that very second, whether the instrument is measuring, settling or `out_of_reach`.
 
 ## A regular series
 `--csv SECONDS` prints a header and one row for each period, in place of the log and its summary. SECONDS is a whole number from 60 to 86400 that divides 86400. It can't be used with `--every` or `--trace`.
@@ -85,7 +86,7 @@ It comes from a file or standard input, with at least two rows in order of time.
 | mishap (optional) | `beam_blocked`, `cooler_dead` or `thermometer_dead`, until the next row |
 
 ## The code
-src/firmware is the instrument, starting from controller.stet. It runs in fixed point, and sees only two thermometers, the beam and the clock's call for a bake. src/mirror.stet simulates the hardware, and src/station.stet joins the two and keeps the clock. src/series.stet cuts a run into periods for `--csv`.
+src/firmware is the instrument, starting from controller.stet. It runs in fixed point, and sees only two thermometers, the beam and the clock's chimes. src/mirror.stet simulates the hardware, and src/station.stet joins the two and keeps the clock. src/series.stet cuts a run into periods for `--csv`.
 
 ## What's proved
 For any signals at all from the sensors and the clock:
@@ -95,6 +96,7 @@ For any signals at all from the sensors and the clock:
 - A reading is labeled dew just when the film has been above 0.1 °C for 30 seconds. It's labeled frost just when the film spent 3 seconds below -40 °C, and has stayed below -0.1 °C and at least half its target ever since. Any other reading is labeled doubtful, and has no humidity.
 - A reading's vapor pressure is looked up at that second's mirror temperature, in the table for water if it's dew and for ice if it's frost. Its percent is that pressure's share of saturation over water in that second's air, to the nearest tenth.
 - When the clock calls for a bake, one begins in that second, unless the time is passed over as above. A time that's passed over changes nothing, then or later.
+- When the clock gives an hour's notice, a bake begins in that second if the four-hour bake would be due within that hour, unless a bake is under way or a fault other than `out_of_reach` is on or starting. Any other notice changes nothing.
 - Cleaning never goes on for more than 90 seconds in a row. That doesn't include the settling after it.
 - The firmware turns the cooler off whenever the mirror's thermometer is out, and in every fault but `out_of_reach`.
 - The firmware never overflows, panics or allocates.
@@ -102,7 +104,8 @@ For any signals at all from the sensors and the clock:
 For any run that reaches the end of its history:
 - Every second is counted once, as the firmware gave it: measuring, settling, cleaning or fault. Those counts add up to the history's length. Each second of measuring is also counted under its label.
 - Every second is passed on for output once, in order, with its own time and just what the firmware gave.
-- With `--bake-every`, the clock calls for a bake at each multiple of SECONDS from 0:00, and at no other time. Without it, the clock never calls.
+- With `--bake-every`, the clock calls for a bake at each multiple of SECONDS from 0:00, and at no other time. It gives notice just an hour before each, unless that's a multiple too. Without the option, the clock does neither.
+- Whenever a four-hour bake is due, the clock's next time is that very second or at least 58 minutes away. So one that works finishes well over 30 minutes before it.
 
 For the seconds that are handed to a `--csv` series:
 - Each goes to exactly one period, the one that its time is in, and to the count for its label or state. No period is skipped or repeated.
@@ -115,10 +118,10 @@ The proofs leave out three things:
 - **The way in and out.** Handing the options to the run, its seconds to the log or the series, and the results to the printed text is only tested.
 
 ## What's only tested
-- That readings come at all. In a 180-day winter, which takes a few seconds to run, the instrument measures over 98% of the time. The gap from the start of a bake to the next reading is usually about 3 minutes there, and always under 10. Whatever came before, an hour of still weather with sound hardware gives a reading, if the dew point is at least -58 °C and within 25 °C of the air.
+- That readings come at all. In a 180-day winter, which takes a few seconds to run, the instrument measures over 98% of the time. The gap from the start of a bake to the next reading is usually about 3 minutes there, and always under 10. Whatever came before, an hour of still weather with sound hardware gives a reading, with any dirt and any `--bake-every`, if the dew or frost point is at least -58 °C and within 25 °C of the air.
 - That a sound instrument reports no fault in still weather, if the frost point is at least -59 °C and within 25 °C of the air.
 - That air that's too dry, or a cooler that dies before the film has formed, gives `out_of_reach` within 30 minutes of the bake's end. After a reading, it takes 10 minutes out of control. A dead cooler can go unnoticed until the next bake if the air happens to hold the film in balance, as fog does. A bake on the clock starts these waits again.
-- That with `--bake-every` there are no bakes but those described above, and that readings are as accurate, still weather has no fault, and an hour of it gives a reading. In the 180-day winter, with 3600, 10800 or 14400, every bake is on the clock.
+- That with `--bake-every` there are no bakes but those described above, and that readings are as accurate, still weather has no fault, and an hour of it gives a reading. In the 180-day winter, with 3600, 10800 or 14400, every bake is on the clock. If it starts at 23:31, with 14400 or 86400, only the first time is passed over.
 - That lost ice is frozen again at once, and that a freeze that was given up waits 30 minutes.
 - That the simulated mirror is really dry and clean when a bake finishes, and that four hours of the worst dirt can't pass for a film.
 - That labels match the simulated film, and that the vapor pressure is within 1% plus 0.05 Pa of the air's. The percent has the same accuracy before it's rounded. After a sudden change, either may be up to 10 seconds out of date. The tests' weather has rows as close as a second apart, and one test searches for the worst.
