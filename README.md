@@ -24,7 +24,11 @@ Cools a simulated mirror until mist dims a reflected beam, and holds that film s
 
 A line is either a change of state or a reading. Readings are printed once a minute unless `--every` gives other seconds. `--trace` prints each second's temperature, beam and drive instead, beside what the film really is. `--seed` changes the noise. The exit code is 1 for a mistake in the weather, 2 for a wrong option or an unreadable file, and 3 if output was lost.
 
-It measures frost points down to -60 °C. Below about -54 °C the film takes over 10 minutes to form after a bake, which is settling and counts in the cleaning gap. Within about 0.05 °C of -60 °C, noise carries the mirror in and out of range, and it may be settling for hours with neither a reading nor a fault. The worst dirt moves that edge to about -60.3 °C.
+**Readings thin out below a frost point of about -58 °C,** and there are none below -60 °C. In still air, it measures for about 88% of the time at -58 °C, 56% at -59 °C and 33% at -59.5 °C, where an hourly row seldom has a humidity. Below about -54 °C the film takes over 10 minutes to form after a bake, which is settling and counts in the cleaning gap. Within about 0.05 °C of -60 °C, noise carries the mirror in and out of range, and it may be settling for hours with neither a reading nor a fault. The worst dirt moves that edge to about -60.3 °C.
+
+**Long settling doesn't become a fault,** there or with a dead cooler in fog. The latter can mean four hours without a reading, until the next bake fails.
+
+**A thaw can have no humidity at all.** With a dew point between about -1 and 0.1 °C, the film is too cold to be surely water and too warm to be frozen and kept as ice, so it can be `doubtful` for as long as that weather lasts. Air at 0.5 °C and 94% is doubtful all day. A winter's mean leaves such weather out.
 
 ## Bakes on the clock
 Left alone, the bakes drift by about three minutes a day. With `--bake-every SECONDS`, one begins at each multiple of SECONDS from 0:00, wherever the weather begins. SECONDS is a whole number from 3600 to 86400 that divides 86400. It works with the log, `--trace` and `--csv`.
@@ -67,7 +71,7 @@ Periods start at multiples of SECONDS from 0:00, and include their start but not
 | `vapor_pa` | the mean of the pressures that `--every 1` would print |
 | `dew_point_c` | where water is in balance with `vapor_pa`, whatever the film was |
 | `frost_point_c` | the same for ice, and empty unless `vapor_pa` is under 611.2 |
-| `humidity` | the mean of the percents that `--every 1` would print, which are relative to water |
+| `humidity` | the mean of the percents that `--every 1` would print, which are relative to water. It isn't capped, so it can be over 100, even in a row that's `ok`. In deep cold, dirt pushes it upward: saturated air at -62 °C gives up to 102.7 with the worst dirt |
 | `humidity_ice` | the mean percent of saturation over ice, at each second's air temperature. It may be over 100, and is empty unless the air was below 0 °C in every good second |
 | `flag` | `ok`, or why the five humidity columns are empty |
 | `dew_s`, `frost_s`, `doubtful_s`, `settling_s`, `cleaning_s`, `fault_s` | the seconds with each label or state. Each column adds up to the log's summary |
