@@ -1,7 +1,7 @@
 # Notes
 
 ## Open questions
-- How far does rule 11's "within reach" go? It's taken as a dew or frost point of at least -58 °C and within 25 °C of the air, where the longest wait that a search found was 53 minutes. Beyond that, a thick film and then a slow one can take just over an hour: 62 minutes, with a frost point of -59 °C in air at -1 °C.
+- How far does rule 11's "within reach" go? It's taken as a dew or frost point of at least -58 °C and within 25 °C of the air, where the longest wait that a search found was 53 minutes. Beyond that, a thick film and then a slow one can take just over an hour: 62 minutes, some of it `out_of_reach`, with a frost point of -59 °C in air at -1 °C.
 
 ## Rules that always hold
 1. A reading is published only after both film and temperature have stayed steady for the required time.

@@ -24,7 +24,7 @@ Cools a simulated mirror until mist dims a reflected beam, and holds that film s
 
 A line is either a change of state or a reading. Readings are printed once a minute unless `--every` gives other seconds. `--trace` prints each second's temperature, beam and drive instead, beside what the film really is. `--seed` changes the noise. The exit code is 1 for a mistake in the weather, 2 for a wrong option or an unreadable file, and 3 if output was lost.
 
-**Readings thin out below a frost point of about -58 °C,** and there are none below -60 °C. In still air, it measures for about 88% of the time at -58 °C, 56% at -59 °C and 33% at -59.5 °C, where an hourly row seldom has a humidity. Below about -54 °C the film takes over 10 minutes to form after a bake, which is settling and counts in the cleaning gap. Within about 0.05 °C of -60 °C, noise carries the mirror in and out of range, and it may be settling for hours with neither a reading nor a fault. The worst dirt moves that edge to about -60.3 °C.
+**Readings thin out below a frost point of about -58 °C,** and end at -60 °C. In still air, it measures for about 88% of the time at -58 °C, 56% at -59 °C and 33% at -59.5 °C, where an hourly row seldom has a humidity. Below about -54 °C the film takes over 10 minutes to form after a bake, which is settling and counts in the cleaning gap. Within about 0.05 °C of -60 °C, noise carries the mirror in and out of range, and it may be settling for hours with neither a reading nor a fault. The worst dirt moves that edge to about -60.3 °C.
 
 **Long settling doesn't become a fault,** there or with a dead cooler in fog. The latter can mean four hours without a reading, until the next bake fails.
 
@@ -109,7 +109,7 @@ For any run that reaches the end of its history:
 - Every second is counted once, as the firmware gave it: measuring, settling, cleaning or fault. Those counts add up to the history's length. Each second of measuring is also counted under its label.
 - Every second is passed on for output once, in order, with its own time and just what the firmware gave.
 - With `--bake-every`, the clock calls for a bake at each multiple of SECONDS from 0:00, and at no other time. It gives notice just an hour before each, unless that's a multiple too. Without the option, the clock does neither.
-- Whenever a four-hour bake is due, the clock's next time is that very second or at least 58 minutes away. So one that works finishes well over 30 minutes before it.
+- Whenever a four-hour bake is due, the clock's next time is that very second or at least 58 minutes away. So one that works either begins on the clock, or finishes too early to pass that time over.
 
 For the seconds that are handed to a `--csv` series:
 - Each goes to exactly one period, the one that its time is in, and to the count for its label or state. No period is skipped or repeated.
