@@ -1,8 +1,5 @@
 # Notes
 
-## Open questions
-- How far does rule 11's "within reach" go? It's taken as a dew or frost point of at least -58 °C and within 25 °C of the air, where the longest wait that a search found was 53 minutes. Beyond that, a thick film and then a slow one can take just over an hour: 62 minutes, some of it `out_of_reach`, with a frost point of -59 °C in air at -1 °C.
-
 ## Rules that always hold
 1. A reading is published only after both film and temperature have stayed steady for the required time.
 2. A doubtful film is never labeled dew or frost.
@@ -14,7 +11,7 @@
 8. No reading comes four hours or more after the last finished bake, or with a sensor's fault in between.
 9. A sound instrument never reports a fault in weather that has been still since its last bake began, with a frost point of at least -59 °C and within 25 °C of the air.
 10. A dead cooler, or air that's clearly too dry to measure, ends in a fault.
-11. Whatever came before, an hour of still weather within reach gives a reading, with any dirt and any `--bake-every`.
+11. Whatever came before, an hour of still weather within reach gives a reading, with any dirt and any `--bake-every`. Within reach means a dew or frost point of at least -58 °C and within 25 °C of the air.
 12. In a `--csv` series, every second of the run is in exactly one row and one count, so each count's column adds up to the log's summary for the same weather and seed.
 13. A row's humidity comes only from its own period's dew and frost readings, and never from fewer than the cover asks for.
 14. The instrument runs just the same with or without `--csv`.
