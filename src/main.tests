@@ -9,6 +9,28 @@ fn with_tool(scene: fn()) {
   scenarios.run(main, autostart: false, files: [("mild", mild)], scene)
 }
 
+// With this, the log has only the first reading after a break or with a new label. A bake breaks
+// the readings long before ten hours are up.
+const only_after_breaks = "--every 36000"
+
+const series_heading = "start,air_c,vapor_pa,dew_point_c,frost_point_c,humidity,humidity_ice,flag,"
+  + "dew_s,frost_s,doubtful_s,settling_s,cleaning_s,fault_s"
+
+// Expects the command to succeed, and to print exactly these lines.
+fn expect_output(options: Str, input: Str, lines: Str) {
+  with_tool(() => {
+    expect run_command(options, input: input) == CommandResult { exit_code: 0, stdout: "{lines}\n" }
+  })
+}
+
+// Expects the command to exit with 2 before any output, and to name the option that's wrong.
+fn expect_refusal(options: Str, wrong_option: Str) {
+  with_tool(() => {
+    refused = run_command(options, input: "0:00 -20 70 5\n1:00 -20 70 5\n")
+    expect refused.exit_code == 2 and refused.stdout == "" and refused.stderr.contains(wrong_option)
+  })
+}
+
 test "the weather comes from a file or from standard input" with scenarios {
   with_tool(() => {
     from_file = run_command("mild")
@@ -93,87 +115,95 @@ test "readings are printed once a minute, unless another interval is given" with
   })
 }
 
-test "an interval of zero is refused" with scenarios {
-  with_tool(() => { expect run_command("mild --every 0").exit_code == 2 })
-}
-
-fn expect_log(input: Str, interval: Int, log: Str) {
-  with_tool(() => {
-    expect run_command("--every {interval}", input: input)
-      == CommandResult { exit_code: 0, stdout: "{log}\n" }
-  })
-}
+test "an interval of zero is refused" with scenarios { expect_refusal("mild --every 0", "--every") }
 
 test "a slow film in deep cold is settling, and all in the cleaning gap" with scenarios {
-  expect_log("0:00 -55 60 5\n0:20 -55 60 5", 300, """
-    #     time  what      mirror_c   vapor_pa  humidity
-       0:00:00  cleaning
-       0:00:24  settling
-       0:12:43  measuring
-       0:12:43  frost      -54.889      2.124     60.0%
-       0:17:43  frost      -54.884      2.126     60.1%
-    # 1200 s: 437 measuring, 739 settling, 24 cleaning, 0 fault
-    # measuring: 0 s dew, 437 s frost, 0 s doubtful
-    # cleaning gaps: 1, the longest 763 s
-    """)
+  expect_output(
+    "--every 300",
+    "0:00 -55 60 5\n0:20 -55 60 5",
+    """
+      #     time  what      mirror_c   vapor_pa  humidity
+         0:00:00  cleaning
+         0:00:24  settling
+         0:12:43  measuring
+         0:12:43  frost      -54.889      2.124     60.0%
+         0:17:43  frost      -54.884      2.126     60.1%
+      # 1200 s: 437 measuring, 739 settling, 24 cleaning, 0 fault
+      # measuring: 0 s dew, 437 s frost, 0 s doubtful
+      # cleaning gaps: 1, the longest 763 s
+      """,
+  )
 }
 
 test "the slow film after a later bake is no fault either" with scenarios {
-  expect_log("0:00 -50 26 5\n4:30 -50 26 5", 36000, """
-    #     time  what      mirror_c   vapor_pa  humidity
-       0:00:00  cleaning
-       0:00:22  settling
-       0:15:42  measuring
-       0:15:42  frost      -56.761      1.664     26.1%
-       1:42:16  settling
-       1:42:17  measuring
-       1:42:17  frost      -56.790      1.658     26.0%
-       2:57:09  settling
-       2:57:10  measuring
-       2:57:10  frost      -56.786      1.659     26.0%
-       4:00:22  cleaning
-       4:01:02  settling
-       4:16:21  measuring
-       4:16:21  frost      -56.788      1.659     26.0%
-    # 16200 s: 14297 measuring, 1841 settling, 62 cleaning, 0 fault
-    # measuring: 0 s dew, 14297 s frost, 0 s doubtful
-    # cleaning gaps: 2, the longest 959 s
-    """)
+  expect_output(
+    only_after_breaks,
+    "0:00 -50 26 5\n4:30 -50 26 5",
+    """
+      #     time  what      mirror_c   vapor_pa  humidity
+         0:00:00  cleaning
+         0:00:22  settling
+         0:15:42  measuring
+         0:15:42  frost      -56.761      1.664     26.1%
+         1:42:16  settling
+         1:42:17  measuring
+         1:42:17  frost      -56.790      1.658     26.0%
+         2:57:09  settling
+         2:57:10  measuring
+         2:57:10  frost      -56.786      1.659     26.0%
+         4:00:22  cleaning
+         4:01:02  settling
+         4:16:21  measuring
+         4:16:21  frost      -56.788      1.659     26.0%
+      # 16200 s: 14297 measuring, 1841 settling, 62 cleaning, 0 fault
+      # measuring: 0 s dew, 14297 s frost, 0 s doubtful
+      # cleaning gaps: 2, the longest 959 s
+      """,
+  )
 }
 
 test "after a reading, air that turns too dry is a fault in 10 minutes" with scenarios {
-  expect_log("0:00 -45 60 5\n0:40 -45 60 5\n0:41 -45 3 5\n1:10 -45 3 5", 3600, """
-    #     time  what      mirror_c   vapor_pa  humidity
-       0:00:00  cleaning
-       0:00:21  settling
-       0:05:25  measuring
-       0:05:25  frost      -45.613      6.703     60.0%
-       0:40:02  settling
-       0:50:03  fault out_of_reach
-    # 4200 s: 2077 measuring, 905 settling, 21 cleaning, 1197 fault
-    # measuring: 0 s dew, 2077 s frost, 0 s doubtful
-    # cleaning gaps: 1, the longest 325 s
-    """)
+  expect_output(
+    "--every 3600",
+    "0:00 -45 60 5\n0:40 -45 60 5\n0:41 -45 3 5\n1:10 -45 3 5",
+    """
+      #     time  what      mirror_c   vapor_pa  humidity
+         0:00:00  cleaning
+         0:00:21  settling
+         0:05:25  measuring
+         0:05:25  frost      -45.613      6.703     60.0%
+         0:40:02  settling
+         0:50:03  fault out_of_reach
+      # 4200 s: 2077 measuring, 905 settling, 21 cleaning, 1197 fault
+      # measuring: 0 s dew, 2077 s frost, 0 s doubtful
+      # cleaning gaps: 1, the longest 325 s
+      """,
+  )
 }
 
 test "ice that's lost to sudden dry air is frozen again at once" with scenarios {
-  expect_log("0:00 -5 90 5\n0:10 -5 90 5\n0:10:10 -5 30 5\n1:00 -5 30 5", 3600, """
-    #     time  what      mirror_c   vapor_pa  humidity
-       0:00:00  cleaning
-       0:00:13  settling
-       0:02:24  measuring
-       0:02:24  frost       -5.651    379.957     90.0%
-       0:10:02  settling
-       0:11:48  measuring
-       0:11:48  frost      -17.851    126.694     30.0%
-    # 3600 s: 3350 measuring, 237 settling, 13 cleaning, 0 fault
-    # measuring: 0 s dew, 3350 s frost, 0 s doubtful
-    # cleaning gaps: 1, the longest 144 s
-    """)
+  expect_output(
+    "--every 3600",
+    "0:00 -5 90 5\n0:10 -5 90 5\n0:10:10 -5 30 5\n1:00 -5 30 5",
+    """
+      #     time  what      mirror_c   vapor_pa  humidity
+         0:00:00  cleaning
+         0:00:13  settling
+         0:02:24  measuring
+         0:02:24  frost       -5.651    379.957     90.0%
+         0:10:02  settling
+         0:11:48  measuring
+         0:11:48  frost      -17.851    126.694     30.0%
+      # 3600 s: 3350 measuring, 237 settling, 13 cleaning, 0 fault
+      # measuring: 0 s dew, 3350 s frost, 0 s doubtful
+      # cleaning gaps: 1, the longest 144 s
+      """,
+  )
 }
 
 test "a dead cooler is a fault in 10 minutes, and frost is read once it's back" with scenarios {
-  expect_log("0:00 -20 70 5\n0:05 -20 70 5 cooler_dead\n0:20 -20 70 5\n0:30 -20 70 5", 3600, """
+  input = "0:00 -20 70 5\n0:05 -20 70 5 cooler_dead\n0:20 -20 70 5\n0:30 -20 70 5"
+  expect_output("--every 3600", input, """
     #     time  what      mirror_c   vapor_pa  humidity
        0:00:00  cleaning
        0:00:16  settling
@@ -191,35 +221,31 @@ test "a dead cooler is a fault in 10 minutes, and frost is read once it's back" 
 }
 
 test "a freeze that was given up waits 30 minutes" with scenarios {
-  expect_log("0:00 30 10 5\n0:40 30 10 5", 3600, """
-    #     time  what      mirror_c   vapor_pa  humidity
-       0:00:00  cleaning
-       0:00:09  settling
-       0:04:06  measuring
-       0:04:06  doubtful    -4.960          -         -
-       0:31:32  settling
-       0:35:05  measuring
-       0:35:05  doubtful    -4.964          -         -
-    # 2400 s: 1941 measuring, 450 settling, 9 cleaning, 0 fault
-    # measuring: 0 s dew, 0 s frost, 1941 s doubtful
-    # cleaning gaps: 1, the longest 246 s
-    """)
-}
-
-fn expect_series(options: Str, input: Str, rows: Str) {
-  heading = "start,air_c,vapor_pa,dew_point_c,frost_point_c,humidity,humidity_ice,flag,"
-    + "dew_s,frost_s,doubtful_s,settling_s,cleaning_s,fault_s"
-  with_tool(() => {
-    expect run_command(options, input: input)
-      == CommandResult { exit_code: 0, stdout: "{heading}\n{rows}\n" }
-  })
+  expect_output(
+    "--every 3600",
+    "0:00 30 10 5\n0:40 30 10 5",
+    """
+      #     time  what      mirror_c   vapor_pa  humidity
+         0:00:00  cleaning
+         0:00:09  settling
+         0:04:06  measuring
+         0:04:06  doubtful    -4.960          -         -
+         0:31:32  settling
+         0:35:05  measuring
+         0:35:05  doubtful    -4.964          -         -
+      # 2400 s: 1941 measuring, 450 settling, 9 cleaning, 0 fault
+      # measuring: 0 s dew, 0 s frost, 1941 s doubtful
+      # cleaning gaps: 1, the longest 246 s
+      """,
+  )
 }
 
 test "a row for each hour, with the run's first and last flagged as partial" with scenarios {
-  expect_series(
+  expect_output(
     "--csv 3600",
     "5:50 -12 80 5\n8:10 -15 73 5",
     """
+      {series_heading}
       5:00:00,-12.11,,,,,,partial,0,472,0,114,14,0
       6:00:00,-12.86,178.385,-15.88,-14.17,78.0,88.6,ok,0,3600,0,0,0,0
       7:00:00,-14.14,154.514,-17.60,-15.73,75.0,86.3,ok,0,3600,0,0,0,0
@@ -229,10 +255,11 @@ test "a row for each hour, with the run's first and last flagged as partial" wit
 }
 
 test "an hour that's mostly doubtful has no humidity" with scenarios {
-  expect_series(
+  expect_output(
     "--csv 3600",
     "1:00 3 92 2\n4:00 -0.5 88 2",
     """
+      {series_heading}
       1:00:00,2.42,663.068,1.13,,91.3,,ok,3475,0,0,113,12,0
       2:00:00,1.25,,,,,,doubtful,974,0,2626,0,0,0
       3:00:00,0.08,540.344,-1.69,-1.49,88.5,,ok,0,2929,306,365,0,0
@@ -241,10 +268,11 @@ test "an hour that's mostly doubtful has no humidity" with scenarios {
 }
 
 test "dew and frost readings are averaged together" with scenarios {
-  expect_series(
+  expect_output(
     "--csv 21600",
     "0:00 4 92 2\n6:00 -3 86 2",
     """
+      {series_heading}
       0:00:00,0.50,566.990,-1.03,-0.91,88.9,,ok,7343,10506,3056,660,35,0
       """,
   )
@@ -253,7 +281,8 @@ test "dew and frost readings are averaged together" with scenarios {
 test "a period that's mostly a fault is flagged, and half of one is enough for a mean"
     with scenarios {
   input = "0:05 -20 71 5 thermometer_dead\n0:15 -20 71 5\n0:25 -20 71 5"
-  expect_series("--csv 600", input, """
+  expect_output("--csv 600", input, """
+    {series_heading}
     0:00:00,-20.00,,,,,,partial,0,0,0,0,0,300
     0:10:00,-20.00,,,,,,fault,0,165,0,119,16,300
     0:20:00,-20.00,89.438,-23.91,-21.49,71.0,86.6,ok,0,300,0,0,0,0
@@ -262,10 +291,11 @@ test "a period that's mostly a fault is flagged, and half of one is enough for a
 
 test "days start at multiples of 24 hours, and the air may be over saturation for ice"
     with scenarios {
-  expect_series(
+  expect_output(
     "--csv 86400",
     "24:00 -20 100 5\n60:00 -30 100 5",
     """
+      {series_heading}
       24:00:00,-23.33,95.346,-23.19,-20.83,100.0,126.1,ok,0,85521,0,698,181,0
       48:00:00,-28.33,,,,,,partial,0,42721,0,377,102,0
       """,
@@ -273,10 +303,11 @@ test "days start at multiples of 24 hours, and the air may be over saturation fo
 }
 
 test "a larger cover refuses a period that half would have let through" with scenarios {
-  expect_series(
+  expect_output(
     "--csv 600 --cover 75",
     "0:00 -55 54 5\n0:30 -55 54 5",
     """
+      {series_heading}
       0:00:00,-55.00,,,,,,settling,0,0,0,576,24,0
       0:10:00,-55.00,,,,,,settling,0,365,0,235,0,0
       0:20:00,-55.00,1.913,-59.95,-55.70,54.1,91.4,ok,0,600,0,0,0,0
@@ -302,10 +333,7 @@ test "a mistake in the series' options exits with 2, and names the option" with 
     ("--trace --csv 3600", "--trace"),
   )
 
-  with_tool(() => {
-    refused = run_command(options, input: "0:00 -20 70 5\n1:00 -20 70 5\n")
-    expect refused.exit_code == 2 and refused.stdout == "" and refused.stderr.contains(name)
-  })
+  expect_refusal(options, name)
 }
 
 test "bad weather exits with 1 before the series' header" with scenarios {
@@ -366,16 +394,9 @@ test "the series matches a slow model, and its counts add up to the log's summar
   })
 }
 
-fn expect_clocked_log(bake_every: Int, input: Str, log: Str) {
-  with_tool(() => {
-    expect run_command("--bake-every {bake_every} --every 36000", input: input)
-      == CommandResult { exit_code: 0, stdout: "{log}\n" }
-  })
-}
-
 test "bakes begin on the clock, and don't drift" with scenarios {
-  expect_clocked_log(
-    14400,
+  expect_output(
+    "--bake-every 14400 {only_after_breaks}",
     "0:00 -12 80 5\n9:00 -15 85 5",
     """
       #     time  what      mirror_c   vapor_pa  humidity
@@ -399,8 +420,8 @@ test "bakes begin on the clock, and don't drift" with scenarios {
 }
 
 test "a time that comes soon after the first bake is passed over" with scenarios {
-  expect_clocked_log(
-    3600,
+  expect_output(
+    "--bake-every 3600 {only_after_breaks}",
     "1:50 8 80 5\n3:30 8 80 5",
     """
       #     time  what      mirror_c   vapor_pa  humidity
@@ -421,8 +442,8 @@ test "a time that comes soon after the first bake is passed over" with scenarios
 
 test "a time exactly 30 minutes after a bake is kept, and the times go on past midnight"
     with scenarios {
-  expect_clocked_log(
-    5400,
+  expect_output(
+    "--bake-every 5400 {only_after_breaks}",
     "23:29:48 5 90 5\n25:45 5 90 5",
     """
       #     time  what      mirror_c   vapor_pa  humidity
@@ -446,34 +467,31 @@ test "a time exactly 30 minutes after a bake is kept, and the times go on past m
 }
 
 test "a time in a sensor's fault is passed over, and the next is kept" with scenarios {
-  expect_clocked_log(
-    3600,
-    "0:00 -8 80 5\n0:50 -8 80 5 thermometer_dead\n1:10 -8 80 5\n2:20 -8 80 5",
-    """
-      #     time  what      mirror_c   vapor_pa  humidity
-         0:00:00  cleaning
-         0:00:14  settling
-         0:02:15  measuring
-         0:02:15  frost       -9.636    268.412     80.0%
-         0:50:00  fault no_thermometer
-         1:10:00  cleaning
-         1:10:25  settling
-         1:12:24  measuring
-         1:12:24  frost       -9.630    268.555     80.0%
-         2:00:00  cleaning
-         2:00:24  settling
-         2:02:25  measuring
-         2:02:25  frost       -9.635    268.436     80.0%
-      # 8400 s: 6776 measuring, 361 settling, 63 cleaning, 1200 fault
-      # measuring: 0 s dew, 6776 s frost, 0 s doubtful
-      # cleaning gaps: 3, the longest 145 s
-      """,
-  )
+  input = "0:00 -8 80 5\n0:50 -8 80 5 thermometer_dead\n1:10 -8 80 5\n2:20 -8 80 5"
+  expect_output("--bake-every 3600 {only_after_breaks}", input, """
+    #     time  what      mirror_c   vapor_pa  humidity
+       0:00:00  cleaning
+       0:00:14  settling
+       0:02:15  measuring
+       0:02:15  frost       -9.636    268.412     80.0%
+       0:50:00  fault no_thermometer
+       1:10:00  cleaning
+       1:10:25  settling
+       1:12:24  measuring
+       1:12:24  frost       -9.630    268.555     80.0%
+       2:00:00  cleaning
+       2:00:24  settling
+       2:02:25  measuring
+       2:02:25  frost       -9.635    268.436     80.0%
+    # 8400 s: 6776 measuring, 361 settling, 63 cleaning, 1200 fault
+    # measuring: 0 s dew, 6776 s frost, 0 s doubtful
+    # cleaning gaps: 3, the longest 145 s
+    """)
 }
 
 test "a time is kept while the air is out of reach" with scenarios {
-  expect_clocked_log(
-    3600,
+  expect_output(
+    "--bake-every 3600 {only_after_breaks}",
     "0:00 -65 40 5\n1:30 -65 40 5",
     """
       #     time  what      mirror_c   vapor_pa  humidity
@@ -491,10 +509,11 @@ test "a time is kept while the air is out of reach" with scenarios {
 }
 
 test "a series has its bakes on the clock too, wherever the weather begins" with scenarios {
-  expect_series(
+  expect_output(
     "--bake-every 10800 --csv 3600",
     "5:20 6 85 10\n10:00 8 80 10",
     """
+      {series_heading}
       5:00:00,6.14,798.894,3.75,,84.6,,ok,2276,0,0,112,12,0
       6:00:00,6.50,810.176,3.95,,83.7,,ok,3460,0,0,116,24,0
       7:00:00,6.93,823.422,4.18,,82.7,,ok,3600,0,0,0,0,0
@@ -517,16 +536,12 @@ test "a trace shows the bake from the clock's very second" with scenarios {
 test "a mistake in --bake-every exits with 2, and names the option" with scenarios {
   seconds =
     each("1800", "7000", "3456", "0", "-3600", "172800", "3600.0", "1h", "99999999999999999999", "")
-  with_tool(() => {
-    refused = run_command("--bake-every {seconds}", input: "0:00 -20 70 5\n1:00 -20 70 5\n")
-    expect refused.exit_code == 2 and refused.stdout == ""
-    expect refused.stderr.contains("--bake-every")
-  })
+  expect_refusal("--bake-every {seconds}", "--bake-every")
 }
 
 test "a run that starts just before a time is on the clock from the next" with scenarios {
-  expect_clocked_log(
-    14400,
+  expect_output(
+    "--bake-every 14400 {only_after_breaks}",
     "3:31 -12 80 5\n12:10 -12 80 5",
     """
       #     time  what      mirror_c   vapor_pa  humidity
@@ -554,46 +569,43 @@ test "a run that starts just before a time is on the clock from the next" with s
 }
 
 test "a time that a fault's bake passed over is the only one lost" with scenarios {
-  expect_clocked_log(
-    14400,
-    "0:00 10 80 5\n7:35 10 80 5 beam_blocked\n7:40 10 80 5\n16:10 10 80 5",
-    """
-      #     time  what      mirror_c   vapor_pa  humidity
-         0:00:00  cleaning
-         0:00:11  settling
-         0:02:07  measuring
-         0:02:07  dew          6.707    980.909     80.0%
-         4:00:00  cleaning
-         4:00:29  settling
-         4:02:29  measuring
-         4:02:29  dew          6.706    980.842     80.0%
-         7:35:00  fault dark_beam
-         7:40:00  cleaning
-         7:40:26  settling
-         7:42:25  measuring
-         7:42:25  dew          6.702    980.574     80.0%
-        11:00:00  cleaning
-        11:00:28  settling
-        11:02:28  measuring
-        11:02:28  dew          6.702    980.574     80.0%
-        12:00:00  cleaning
-        12:00:23  settling
-        12:02:22  measuring
-        12:02:22  dew          6.703    980.641     80.0%
-        16:00:00  cleaning
-        16:00:29  settling
-        16:02:29  measuring
-        16:02:29  dew          6.704    980.708     80.0%
-      # 58200 s: 57040 measuring, 714 settling, 146 cleaning, 300 fault
-      # measuring: 57040 s dew, 0 s frost, 0 s doubtful
-      # cleaning gaps: 6, the longest 149 s
-      """,
-  )
+  input = "0:00 10 80 5\n7:35 10 80 5 beam_blocked\n7:40 10 80 5\n16:10 10 80 5"
+  expect_output("--bake-every 14400 {only_after_breaks}", input, """
+    #     time  what      mirror_c   vapor_pa  humidity
+       0:00:00  cleaning
+       0:00:11  settling
+       0:02:07  measuring
+       0:02:07  dew          6.707    980.909     80.0%
+       4:00:00  cleaning
+       4:00:29  settling
+       4:02:29  measuring
+       4:02:29  dew          6.706    980.842     80.0%
+       7:35:00  fault dark_beam
+       7:40:00  cleaning
+       7:40:26  settling
+       7:42:25  measuring
+       7:42:25  dew          6.702    980.574     80.0%
+      11:00:00  cleaning
+      11:00:28  settling
+      11:02:28  measuring
+      11:02:28  dew          6.702    980.574     80.0%
+      12:00:00  cleaning
+      12:00:23  settling
+      12:02:22  measuring
+      12:02:22  dew          6.703    980.641     80.0%
+      16:00:00  cleaning
+      16:00:29  settling
+      16:02:29  measuring
+      16:02:29  dew          6.704    980.708     80.0%
+    # 58200 s: 57040 measuring, 714 settling, 146 cleaning, 300 fault
+    # measuring: 57040 s dew, 0 s frost, 0 s doubtful
+    # cleaning gaps: 6, the longest 149 s
+    """)
 }
 
 test "only the last four-hour bake before midnight is moved" with scenarios {
-  expect_clocked_log(
-    86400,
+  expect_output(
+    "--bake-every 86400 {only_after_breaks}",
     "23:31 -12 80 5\n48:10 -12 80 5",
     """
       #     time  what      mirror_c   vapor_pa  humidity
@@ -637,8 +649,8 @@ test "only the last four-hour bake before midnight is moved" with scenarios {
 }
 
 test "a bake that's due at the time itself isn't moved" with scenarios {
-  expect_clocked_log(
-    14400,
+  expect_output(
+    "--bake-every 14400 {only_after_breaks}",
     "3:59:46 -12 80 5\n8:10 -12 80 5",
     """
       #     time  what      mirror_c   vapor_pa  humidity
@@ -658,8 +670,8 @@ test "a bake that's due at the time itself isn't moved" with scenarios {
 }
 
 test "a bake that's due a second before the time is moved" with scenarios {
-  expect_clocked_log(
-    14400,
+  expect_output(
+    "--bake-every 14400 {only_after_breaks}",
     "3:59:45 -12 80 5\n8:10 -12 80 5",
     """
       #     time  what      mirror_c   vapor_pa  humidity
@@ -683,8 +695,8 @@ test "a bake that's due a second before the time is moved" with scenarios {
 }
 
 test "a bake is moved to an hour before the time, even if that isn't on the hour" with scenarios {
-  expect_clocked_log(
-    17280,
+  expect_output(
+    "--bake-every 17280 {only_after_breaks}",
     "0:00 6 85 5\n5:00 6 85 5",
     """
       #     time  what      mirror_c   vapor_pa  humidity
@@ -708,10 +720,11 @@ test "a bake is moved to an hour before the time, even if that isn't on the hour
 }
 
 test "a series has the moved bake too" with scenarios {
-  expect_series(
+  expect_output(
     "--bake-every 28800 --csv 3600",
     "3:40 -20 70 5\n9:00 -20 70 5",
     """
+      {series_heading}
       3:00:00,-20.00,,,,,,partial,0,1064,0,120,16,0
       4:00:00,-20.00,88.184,-24.07,-21.64,70.0,85.4,ok,0,3600,0,0,0,0
       5:00:00,-20.00,88.184,-24.07,-21.64,70.0,85.4,ok,0,3600,0,0,0,0
@@ -723,18 +736,22 @@ test "a series has the moved bake too" with scenarios {
 }
 
 test "without the option, no bake is moved" with scenarios {
-  expect_log("3:31 -12 80 5\n8:10 -12 80 5", 360000, """
-    #     time  what      mirror_c   vapor_pa  humidity
-       3:31:00  cleaning
-       3:31:14  settling
-       3:33:06  measuring
-       3:33:06  frost      -13.149    195.839     80.0%
-       7:31:14  cleaning
-       7:31:45  settling
-       7:33:37  measuring
-       7:33:37  frost      -13.148    195.857     80.0%
-    # 16740 s: 16471 measuring, 224 settling, 45 cleaning, 0 fault
-    # measuring: 0 s dew, 16471 s frost, 0 s doubtful
-    # cleaning gaps: 2, the longest 143 s
-    """)
+  expect_output(
+    only_after_breaks,
+    "3:31 -12 80 5\n8:10 -12 80 5",
+    """
+      #     time  what      mirror_c   vapor_pa  humidity
+         3:31:00  cleaning
+         3:31:14  settling
+         3:33:06  measuring
+         3:33:06  frost      -13.149    195.839     80.0%
+         7:31:14  cleaning
+         7:31:45  settling
+         7:33:37  measuring
+         7:33:37  frost      -13.148    195.857     80.0%
+      # 16740 s: 16471 measuring, 224 settling, 45 cleaning, 0 fault
+      # measuring: 0 s dew, 16471 s frost, 0 s doubtful
+      # cleaning gaps: 2, the longest 143 s
+      """,
+  )
 }
