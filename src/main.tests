@@ -1,6 +1,6 @@
 // These tests run the real main on a simulated machine.
 import random
-import server/scenarios { CommandResult, run_command }
+import server/scenarios { CommandResult, run_command, write_file }
 import ./series_model
 
 const mild = "0:00 10 70 0\n0:05 10 70 0\n"
@@ -37,6 +37,29 @@ test "the weather comes from a file or from standard input" with scenarios {
     expect from_file.exit_code == 0 and from_file.stdout.contains("# 300 s")
     expect run_command("", input: mild) == from_file
     expect run_command("-", input: mild) == from_file
+  })
+}
+
+test "a file may have comments, blank lines, tabs and CR LF" with scenarios {
+  with_tool(() => {
+    write_file(
+      "night.txt",
+      "# a cold night\r\n6:00\t-12.5 80 5\r\n\r\n6:05:30 -12.6 80 5  # the end\r\n",
+    )
+    log = """
+      #     time  what      mirror_c   vapor_pa  humidity
+         6:00:00  cleaning
+         6:00:14  settling
+         6:02:06  measuring
+         6:02:06  frost      -13.625    187.528     80.0%
+         6:03:06  frost      -13.635    187.356     80.0%
+         6:04:06  frost      -13.656    186.997     80.0%
+         6:05:06  frost      -13.669    186.774     80.0%
+      # 330 s: 204 measuring, 112 settling, 14 cleaning, 0 fault
+      # measuring: 0 s dew, 204 s frost, 0 s doubtful
+      # cleaning gaps: 1, the longest 126 s
+      """
+    expect run_command("night.txt --seed 7") == CommandResult { exit_code: 0, stdout: "{log}\n" }
   })
 }
 
@@ -103,6 +126,27 @@ test "a trace has a line for each second, and the seed changes only the noise" w
     expect run_command("mild --trace --seed 2").stdout != traced
     expect run_command("mild --seed 2").stdout.contains(" 70.0%")
   })
+}
+
+test "a trace shows a dead thermometer as a dash, with the cooler off" with scenarios {
+  expect_output(
+    "--trace",
+    "0:00 10 70 0\n0:00:03 10 70 0 thermometer_dead\n0:00:05 10 70 0\n0:00:08 10 70 0",
+    """
+      #     time  mirror_c     beam  drive  real_film  state
+         0:00:00    10.001  1000004   100%  none       cleaning
+         0:00:01    22.144  1000003   100%  none       cleaning
+         0:00:02    33.419  1000001   100%  none       cleaning
+         0:00:03         -  1000003     0%  none       fault no_thermometer
+         0:00:04         -  1000004     0%  none       fault no_thermometer
+         0:00:05    39.223  1000007   100%  none       cleaning
+         0:00:06    49.279  1000005   100%  none       cleaning
+         0:00:07    58.614  1000007   100%  none       cleaning
+      # 8 s: 0 measuring, 0 settling, 6 cleaning, 2 fault
+      # measuring: 0 s dew, 0 s frost, 0 s doubtful
+      # cleaning gaps: 2, the longest 3 s
+      """,
+  )
 }
 
 test "readings are printed once a minute, unless another interval is given" with scenarios {
@@ -240,6 +284,83 @@ test "a freeze that was given up waits 30 minutes" with scenarios {
   )
 }
 
+test "a bake that fails is tried every 10 minutes, until the cooler is back" with scenarios {
+  expect_output(
+    only_after_breaks,
+    "0:00 10 70 0 cooler_dead\n0:15 10 70 0\n0:30 10 70 0",
+    """
+      #     time  what      mirror_c   vapor_pa  humidity
+         0:00:00  cleaning
+         0:01:30  fault bake_failed
+         0:11:30  cleaning
+         0:13:00  fault bake_failed
+         0:23:00  cleaning
+         0:23:11  settling
+         0:25:04  measuring
+         0:25:04  dew          4.776    858.259     70.0%
+      # 1800 s: 296 measuring, 113 settling, 191 cleaning, 1200 fault
+      # measuring: 296 s dew, 0 s frost, 0 s doubtful
+      # cleaning gaps: 3, the longest 124 s
+      """,
+  )
+}
+
+test "thick ice that's melted and frozen over and over is baked off early" with scenarios {
+  expect_output(
+    only_after_breaks,
+    "0:00 -30 80 100\n2:30 -30 80 100\n2:32 20 25.7 100\n3:10 20 25.7 100",
+    """
+      #     time  what      mirror_c   vapor_pa  humidity
+         0:00:00  cleaning
+         0:00:17  settling
+         0:02:33  measuring
+         0:02:33  frost      -29.282     40.966     80.1%
+         2:30:01  settling
+         3:00:07  cleaning
+         3:00:47  settling
+         3:02:43  measuring
+         3:02:43  doubtful    -0.266          -         -
+      # 11400 s: 9285 measuring, 2058 settling, 57 cleaning, 0 fault
+      # measuring: 0 s dew, 8848 s frost, 437 s doubtful
+      # cleaning gaps: 2, the longest 156 s
+      """,
+  )
+}
+
+test "meltwater just below zero isn't frozen again, and is read as doubtful" with scenarios {
+  expect_output(
+    only_after_breaks,
+    "0:00 1.4 90 93\n0:50:20 -40 19 93 cooler_dead\n0:50:32 11.3 45 93\n"
+      + "0:51:35 8.4 54.4 93\n1:40 8.4 54.4 93",
+    """
+      #     time  what      mirror_c   vapor_pa  humidity
+         0:00:00  cleaning
+         0:00:12  settling
+         0:53:05  measuring
+         0:53:05  doubtful    -0.284          -         -
+      # 6000 s: 2815 measuring, 3173 settling, 12 cleaning, 0 fault
+      # measuring: 0 s dew, 0 s frost, 2815 s doubtful
+      # cleaning gaps: 1, the longest 3185 s
+      """,
+  )
+}
+
+test "frost that's too cold to read is a fault 30 minutes after the bake" with scenarios {
+  expect_output(
+    only_after_breaks,
+    "0:00 -60 54 0\n0:40 -60 54 0",
+    """
+      #     time  what      mirror_c   vapor_pa  humidity
+         0:00:00  cleaning
+         0:00:26  settling
+         0:30:26  fault out_of_reach
+      # 2400 s: 0 measuring, 1800 settling, 26 cleaning, 574 fault
+      # measuring: 0 s dew, 0 s frost, 0 s doubtful
+      # cleaning gaps: 1, the longest 1826 s
+      """,
+  )
+}
+
 test "a row for each hour, with the run's first and last flagged as partial" with scenarios {
   expect_output(
     "--csv 3600",
@@ -315,6 +436,22 @@ test "a larger cover refuses a period that half would have let through" with sce
   )
 }
 
+test "a full cover needs every second, and a fault wins a tie with cleaning" with scenarios {
+  expect_output(
+    "--csv 60 --cover 100",
+    "0:00 -10 80 5 beam_blocked\n0:02 -10 80 5\n0:06 -10 80 5",
+    """
+      {series_heading}
+      0:00:00,-10.00,,,,,,cleaning,0,0,0,0,60,0
+      0:01:00,-10.00,,,,,,fault,0,0,0,0,30,30
+      0:02:00,-10.00,,,,,,settling,0,0,0,47,13,0
+      0:03:00,-10.00,,,,,,settling,0,0,0,60,0,0
+      0:04:00,-10.00,,,,,,settling,0,49,0,11,0,0
+      0:05:00,-10.00,229.632,-12.80,-11.39,80.0,88.4,ok,0,60,0,0,0,0
+      """,
+  )
+}
+
 test "a mistake in the series' options exits with 2, and names the option" with scenarios {
   (options, name) = each(
     ("--csv 7000", "--csv"),
@@ -340,6 +477,16 @@ test "bad weather exits with 1 before the series' header" with scenarios {
   with_tool(() => {
     refused = run_command("--csv 60", input: "{mild}0:04 10 70 0")
     expect refused.exit_code == 1 and refused.stdout == ""
+  })
+}
+
+test "two rows at one time are refused, by a line number that counts comments" with scenarios {
+  with_tool(() => {
+    refused = run_command(
+      "--csv 60",
+      input: "# two rows at one time\n0:00 10 70 0\n0:05 10 70 0\n0:05 10 60 0\n",
+    )
+    expect refused.exit_code == 1 and refused.stdout == "" and refused.stderr.contains("line 4")
   })
 }
 
