@@ -4,6 +4,7 @@ must not panic
 import ./device { Light, Temperature }
 import ./journal { Entry, is_hot_and_level }
 import ./observation { dimmest_beam }
+import ./status { Fault }
 
 pub const setpoint = 80_000
 pub const longest_seconds = 90
@@ -36,6 +37,7 @@ const plateau_counts = 200
 pub type Bake {
   plateau: Light = 0,
   seconds_level: Seconds = 0,  // How long the hot mirror's beam has stayed near the plateau.
+  was_dark: Bool = false,      // Whether the beam was dark in any of its seconds.
 }
 
 type Seconds = Int where 0 <= it <= plateau_seconds
@@ -51,14 +53,21 @@ pub spec fn Bake.agrees_with(self, journal: [Entry]) -> Bool {
     and every i in start + 1..journal.size { is_hot_and_level(journal[i].sample, @plateau) }
 }
 
-pub fn Bake.new() -> Bake { Bake {} }
+pub fn Bake.new(starts_dark: Bool = false) -> Bake { Bake { was_dark: starts_dark } }
 
 pub fn Bake.after(self, mirror: Temperature, beam: Light) -> Bake {
-  if mirror < hot_enough or beam < dimmest_beam or (beam - @plateau).abs() > plateau_counts {
-    return Bake { plateau: beam }
+  is_dark = beam < dimmest_beam
+  if mirror < hot_enough or is_dark or (beam - @plateau).abs() > plateau_counts {
+    return Bake { plateau: beam, was_dark: @was_dark or is_dark }
   }
 
   Bake { ..self, seconds_level: min(@seconds_level + 1, plateau_seconds) }
 }
 
 pub fn Bake.is_done(self) -> Bool { @seconds_level == plateau_seconds }
+
+// The fault of a bake that has run out of time. One that couldn't see throughout has had no fair
+// try, even if the beam is back by now.
+pub fn Bake.fault(self) -> Fault {
+  if @was_dark { :dark_beam } else { :bake_failed }
+}

@@ -88,7 +88,6 @@ type Machine {
   since_bake: Timer = 0,
   since_freeze: Timer = long_ago,
   since_failed_freeze: Timer = long_ago,
-  since_dark: Timer = long_ago,
   out_of_control: Timer = 0,
   under_control: Timer = 0,
   too_thick: Timer = 0,
@@ -241,14 +240,12 @@ fn Machine.step(edit self, sample: Sample, chime: Chime) -> Output {
   @since_bake = tick(@since_bake)
   @since_freeze = tick(@since_freeze)
   @since_failed_freeze = tick(@since_failed_freeze)
-  @since_dark = tick(@since_dark)
   output
 }
 
 fn Machine.change_stage(edit self, sample: Sample, second: Observation?, chime: Chime) {
   mirror = sample.mirror else return @enter(:resting(:no_thermometer))
   is_dark = sample.beam < dimmest_beam
-  if is_dark { @since_dark = 0 }
   is_called_to_bake = chime.calls_for_bake(@since_bake)
   match @stage {
     :baking(so_far) => {
@@ -261,8 +258,7 @@ fn Machine.change_stage(edit self, sample: Sample, second: Observation?, chime: 
         @has_measured = false
         @enter(:regulating)
       } else if @in_stage >= bake.longest_seconds {
-        // A bake that couldn't see throughout has had no fair try, even if the beam is back by now.
-        @enter(:resting(if @since_dark <= @in_stage { :dark_beam } else { :bake_failed }))
+        @enter(:resting(progress.fault()))
       } else {
         @stage = :baking(progress)
       }
@@ -295,7 +291,7 @@ fn Machine.change_stage(edit self, sample: Sample, second: Observation?, chime: 
     // Anything may have settled on the mirror meanwhile, so the way out is through a bake.
     :resting(fault) => {
       has_cleared = fault == :no_thermometer or (fault == :dark_beam and not is_dark)
-      if has_cleared or @in_stage >= retry_seconds { @enter(:baking(Bake())) }
+      if has_cleared or @in_stage >= retry_seconds { @enter(:baking(Bake(is_dark))) }
     }
   }
 }

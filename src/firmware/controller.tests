@@ -50,6 +50,15 @@ test "a bake that lost the beam is tried again at once, and only that one is exc
   controller.stays(:fault(:bake_failed), 600, misted)
 }
 
+test "a retry that's dark in only its first second is excused too" {
+  var controller = Controller()
+  controller.stays(:cleaning, 90, dark)
+  controller.stays(:fault(:dark_beam), 600, dark)
+  controller.stays(:cleaning, 1, dark)
+  controller.stays(:cleaning, 89, misted)
+  controller.stays(:fault(:dark_beam), 1, misted)
+}
+
 test "a sensor's fault rests the cooler at once, and ends with a bake" {
   (sample, fault) =
     each((Sample { ..misted, mirror: none }, Fault.no_thermometer), (dark, Fault.dark_beam))
