@@ -11,9 +11,11 @@ import ./journal {
 import ./observation { Observation, certain_film, dimmest_beam, target_film }
 import ./phase { Evidence, is_surely_ice, is_surely_water }
 import ./regulator { Regulator, coldest_setpoint }
+import ./stage { Change, Stage }
 import ./status { Fault, Reading, Status, has_right_humidity }
 import ./steadiness { Window, has_stayed_steady }
 import ./thermostat { Thermostat }
+import ./timer { Timer, long_ago, tick }
 
 // In drier air than this, dirt can gather nearly as fast as frost, which spoils the balance.
 const lowest_reading = -60_000
@@ -49,14 +51,6 @@ const recovery_seconds = 60
 // A film that stays too thick for this long is baked off. It has to be longer than the 22 minutes
 // that freezing and thinning can take in still weather, or baking and freezing would never end.
 const longest_thinning_seconds = 1800
-
-type Stage = baking(Bake) | regulating | freezing | resting(Fault)
-
-// Seconds since something happened. It stops at a day, which is longer than any wait.
-type Timer = Int where 0 <= it <= long_ago
-const long_ago = 86_400
-
-fn tick(timer: Timer) -> Timer { min(timer + 1, long_ago) }
 
 pub type Controller {
   machine: Machine = Machine {},
@@ -232,7 +226,11 @@ fn Machine.step(edit self, sample: Sample, chime: Chime) -> Output {
   @air.observe(sample.air)
   @regulator.observe(second, @evidence.label())
 
-  @change_stage(sample, second, chime)
+  if @stage is :baking(so_far) and sample.mirror is some(mirror) {
+    @stage = :baking(so_far.after(mirror, sample.beam))
+  }
+
+  if @due_change(sample, second, chime) is some(change) { @apply(change, sample) }
   @time_thick_film(second)
   output = @act(sample, second)
   if output.status is :measuring(_) { @has_measured = true }
@@ -243,56 +241,65 @@ fn Machine.step(edit self, sample: Sample, chime: Chime) -> Output {
   output
 }
 
-fn Machine.change_stage(edit self, sample: Sample, second: Observation?, chime: Chime) {
-  mirror = sample.mirror else return @enter(:resting(:no_thermometer))
-  is_dark = sample.beam < dimmest_beam
+// Decides how the stage changes in this second, if it does.
+fn Machine.due_change(self, sample: Sample, second: Observation?, chime: Chime) -> Change? {
+  if sample.mirror is none { return :rest_begins(:no_thermometer) }
   is_called_to_bake = chime.calls_for_bake(@since_bake)
   match @stage {
     :baking(so_far) => {
-      progress = so_far.after(mirror, sample.beam)
-      if progress.is_done() {
-        @dry_beam = sample.beam
-        @since_bake = 0
-        @since_freeze = long_ago
-        @since_failed_freeze = long_ago
-        @has_measured = false
-        @enter(:regulating)
-      } else if @in_stage >= bake.longest_seconds {
-        @enter(:resting(progress.fault()))
-      } else {
-        @stage = :baking(progress)
-      }
+      if so_far.is_done() { return :bake_finishes }
+      if @in_stage >= bake.longest_seconds { return :rest_begins(so_far.fault()) }
     }
     :regulating => {
-      if is_dark {
-        @enter(:resting(:dark_beam))
-      } else if is_called_to_bake or @since_bake >= bake.interval_seconds or @is_overgrown() {
-        @enter(:baking(Bake()))
-      } else if second is some(seen) and @should_freeze(seen) {
-        if @is_out_of_reach { @too_thick = 0 }
-        @enter(:freezing)
-      }
+      seen = second else return :rest_begins(:dark_beam)
+      if is_called_to_bake or @since_bake >= bake.interval_seconds { return :bake_begins }
+      if @is_overgrown() { return :bake_begins }
+      if @should_freeze(seen) { return :freeze_begins }
     }
     :freezing => {
-      if is_dark {
-        @enter(:resting(:dark_beam))
-      } else if is_called_to_bake {
-        @enter(:baking(Bake()))
-      } else if @evidence.label() == :frost or @in_stage >= longest_freeze_seconds {
-        @since_freeze = 0
-        if @evidence.label() != :frost {
-          @since_failed_freeze = 0
-          @too_thick = 0
-        }
-
-        @enter(:regulating)
-      }
+      if is_dark(sample) { return :rest_begins(:dark_beam) }
+      if is_called_to_bake { return :bake_begins }
+      if @evidence.label() == :frost { return :freeze_works }
+      if @in_stage >= longest_freeze_seconds { return :freeze_is_given_up }
     }
     // Anything may have settled on the mirror meanwhile, so the way out is through a bake.
     :resting(fault) => {
-      has_cleared = fault == :no_thermometer or (fault == :dark_beam and not is_dark)
-      if has_cleared or @in_stage >= retry_seconds { @enter(:baking(Bake(is_dark))) }
+      has_cleared = fault == :no_thermometer or (fault == :dark_beam and not is_dark(sample))
+      if has_cleared or @in_stage >= retry_seconds { return :bake_begins }
     }
+  }
+
+  none
+}
+
+fn is_dark(sample: Sample) -> Bool { sample.beam < dimmest_beam }
+
+fn Machine.apply(edit self, change: Change, sample: Sample) {
+  match change {
+    :bake_begins => @enter(:baking(Bake(is_dark(sample))))
+    :bake_finishes => {
+      @dry_beam = sample.beam
+      @since_bake = 0
+      @since_freeze = long_ago
+      @since_failed_freeze = long_ago
+      @has_measured = false
+      @enter(:regulating)
+    }
+    :freeze_begins => {
+      if @is_out_of_reach { @too_thick = 0 }
+      @enter(:freezing)
+    }
+    :freeze_works => {
+      @since_freeze = 0
+      @enter(:regulating)
+    }
+    :freeze_is_given_up => {
+      @since_freeze = 0
+      @since_failed_freeze = 0
+      @too_thick = 0
+      @enter(:regulating)
+    }
+    :rest_begins(fault) => @enter(:resting(fault))
   }
 }
 
