@@ -8,13 +8,14 @@ import ./device { Drive, Light, Sample, Temperature }
 import ./journal {
   Entry, finishes_bake, is_at_work, is_undisturbed_since_bake, moves_bake, passes_over,
 }
-import ./observation { Observation, certain_film, dimmest_beam, target_film }
+import ./observation { Observation, certain_film, dimmest_beam }
 import ./phase { Evidence, is_surely_ice, is_surely_water }
 import ./regulator { Regulator, coldest_setpoint }
 import ./stage { Change, Stage }
 import ./status { Fault, Reading, Status, has_right_humidity }
 import ./steadiness { Window, has_stayed_steady }
 import ./thermostat { Thermostat }
+import ./thinning { Thinning }
 import ./timer { Timer, long_ago, tick }
 
 // In drier air than this, dirt can gather nearly as fast as frost, which spoils the balance.
@@ -48,10 +49,6 @@ const ice_ceiling = -300
 // After a freeze, the regulator's estimate takes this long to recover from the plunge.
 const recovery_seconds = 60
 
-// A film that stays too thick for this long is baked off. It has to be longer than the 22 minutes
-// that freezing and thinning can take in still weather, or baking and freezing would never end.
-const longest_thinning_seconds = 1800
-
 pub type Controller {
   machine: Machine = Machine {},
   pub readonly journal: ProofOnly<List<Entry>> = proof_only([]),
@@ -84,10 +81,10 @@ type Machine {
   since_failed_freeze: Timer = long_ago,
   out_of_control: Timer = 0,
   under_control: Timer = 0,
-  too_thick: Timer = 0,
   is_out_of_reach: Bool = false,
   has_measured: Bool = false,  // Whether a reading has come since the last bake.
   dry_beam: Light = 0,         // This is measured at the end of each bake.
+  thinning: Thinning = Thinning(),
   window: Window = Window(),
   evidence: Evidence = Evidence(),
   air: Air = Air(),
@@ -231,7 +228,7 @@ fn Machine.step(edit self, sample: Sample, chime: Chime) -> Output {
   }
 
   if @due_change(sample, second, chime) is some(change) { @apply(change, sample) }
-  @time_thick_film(second)
+  @thinning.observe(second)
   output = @act(sample, second)
   if output.status is :measuring(_) { @has_measured = true }
   @in_stage = tick(@in_stage)
@@ -253,7 +250,7 @@ fn Machine.due_change(self, sample: Sample, second: Observation?, chime: Chime) 
     :regulating => {
       seen = second else return :rest_begins(:dark_beam)
       if is_called_to_bake or @since_bake >= bake.interval_seconds { return :bake_begins }
-      if @is_overgrown() { return :bake_begins }
+      if @thinning.calls_for_bake(@is_out_of_reach) { return :bake_begins }
       if @should_freeze(seen) { return :freeze_begins }
     }
     :freezing => {
@@ -275,6 +272,7 @@ fn Machine.due_change(self, sample: Sample, second: Observation?, chime: Chime) 
 fn is_dark(sample: Sample) -> Bool { sample.beam < dimmest_beam }
 
 fn Machine.apply(edit self, change: Change, sample: Sample) {
+  @thinning.note(change, @is_out_of_reach)
   match change {
     :bake_begins => @enter(:baking(Bake(is_dark(sample))))
     :bake_finishes => {
@@ -285,10 +283,7 @@ fn Machine.apply(edit self, change: Change, sample: Sample) {
       @has_measured = false
       @enter(:regulating)
     }
-    :freeze_begins => {
-      if @is_out_of_reach { @too_thick = 0 }
-      @enter(:freezing)
-    }
+    :freeze_begins => @enter(:freezing)
     :freeze_works => {
       @since_freeze = 0
       @enter(:regulating)
@@ -296,25 +291,10 @@ fn Machine.apply(edit self, change: Change, sample: Sample) {
     :freeze_is_given_up => {
       @since_freeze = 0
       @since_failed_freeze = 0
-      @too_thick = 0
       @enter(:regulating)
     }
     :rest_begins(fault) => @enter(:resting(fault))
   }
-}
-
-// The count runs on through a freeze, or a film that's melted and frozen over and over would never
-// be baked off. Only a freeze that ends `out_of_reach` or is given up starts it again, since then
-// the cooler may have had no chance to thin the film.
-fn Machine.time_thick_film(edit self, second: Observation?) {
-  is_too_thick = second is some(seen) and seen.film > target_film + steadiness.film_tolerance
-  @too_thick = if is_too_thick and @stage is :regulating | :freezing { tick(@too_thick) } else { 0 }
-}
-
-// Ice hardly thins in very dry air, or with its frost point just under the ceiling. But if the
-// cooler is at fault, a bake would only fail.
-fn Machine.is_overgrown(self) -> Bool {
-  @too_thick >= longest_thinning_seconds and not @is_out_of_reach
 }
 
 // A film that balances below the freezing setpoint needs no forcing, which would only warm it.
@@ -328,7 +308,7 @@ fn Machine.should_freeze(self, seen: Observation) -> Bool {
 // Ice that's let go in a thaw leaves thick water, which is dried above zero. If the low estimate
 // from that were trusted, freezing and melting would never end.
 fn Machine.warmest_to_freeze(self, seen: Observation) -> Temperature {
-  may_be_meltwater = seen.mirror > 0 and @since_freeze < longest_thinning_seconds
+  may_be_meltwater = seen.mirror > 0 and @since_freeze < thinning.longest_seconds
   if may_be_meltwater { warmest_worth_freezing - drying_error } else { warmest_worth_freezing }
 }
 
@@ -382,7 +362,7 @@ fn Machine.has_lost_patience(self, seen: Observation, setpoint: Temperature) -> 
   // Mist shows within 10 minutes in any air that can be measured. After that, the mirror may have
   // to stay below the lowest reading for a long while, to grow the rest of the film.
   is_forming_frost = seen.film >= certain_film
-    and @too_thick == 0
+    and not thinning.is_too_thick(seen)
     and seen.mirror < min(setpoint + cooling_tolerance, phase.freezing_temperature)
   @out_of_control > patience_seconds and not is_forming_frost
 }
