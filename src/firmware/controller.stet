@@ -5,6 +5,7 @@ must not panic
 import ./air { Air, has_stayed_calm }
 import ./bake { Bake, Chime }
 import ./device { Drive, Light, Sample, Temperature }
+import ./freeze { Freezes, ice_ceiling }
 import ./journal {
   Entry, finishes_bake, is_at_work, is_undisturbed_since_bake, moves_bake, passes_over,
 }
@@ -36,19 +37,6 @@ const cooling_tolerance = 1000
 // How long to rest in a fault before trying whether a bake will cure it.
 const retry_seconds = 600
 
-// Any nearer to zero, the thick ice that a freeze leaves couldn't be thinned without melting it.
-const warmest_worth_freezing = -1000
-const drying_error = 1000  // How far too low the estimate can be while a thick film dries fast.
-const freezing_setpoint = phase.freezing_temperature - 5000
-const longest_freeze_seconds = 60
-const refreeze_seconds = 1800  // This is the wait after a freeze that was given up.
-
-// Ice is thinned no warmer than this, so that it stays beyond doubt.
-const ice_ceiling = -300
-
-// After a freeze, the regulator's estimate takes this long to recover from the plunge.
-const recovery_seconds = 60
-
 pub type Controller {
   machine: Machine = Machine {},
   pub readonly journal: ProofOnly<List<Entry>> = proof_only([]),
@@ -77,13 +65,12 @@ type Machine {
   stage: Stage = :baking(Bake()),
   in_stage: Timer = 0,
   since_bake: Timer = 0,
-  since_freeze: Timer = long_ago,
-  since_failed_freeze: Timer = long_ago,
   out_of_control: Timer = 0,
   under_control: Timer = 0,
   is_out_of_reach: Bool = false,
   has_measured: Bool = false,  // Whether a reading has come since the last bake.
   dry_beam: Light = 0,         // This is measured at the end of each bake.
+  freezes: Freezes = Freezes(),
   thinning: Thinning = Thinning(),
   window: Window = Window(),
   evidence: Evidence = Evidence(),
@@ -233,8 +220,7 @@ fn Machine.step(edit self, sample: Sample, chime: Chime) -> Output {
   if output.status is :measuring(_) { @has_measured = true }
   @in_stage = tick(@in_stage)
   @since_bake = tick(@since_bake)
-  @since_freeze = tick(@since_freeze)
-  @since_failed_freeze = tick(@since_failed_freeze)
+  @freezes.end_second()
   output
 }
 
@@ -251,13 +237,13 @@ fn Machine.due_change(self, sample: Sample, second: Observation?, chime: Chime) 
       seen = second else return :rest_begins(:dark_beam)
       if is_called_to_bake or @since_bake >= bake.interval_seconds { return :bake_begins }
       if @thinning.calls_for_bake(@is_out_of_reach) { return :bake_begins }
-      if @should_freeze(seen) { return :freeze_begins }
+      if @freezes.should_begin(seen, @evidence.label(), @regulator) { return :freeze_begins }
     }
     :freezing => {
       if is_dark(sample) { return :rest_begins(:dark_beam) }
       if is_called_to_bake { return :bake_begins }
       if @evidence.label() == :frost { return :freeze_works }
-      if @in_stage >= longest_freeze_seconds { return :freeze_is_given_up }
+      if @in_stage >= freeze.longest_seconds { return :freeze_is_given_up }
     }
     // Anything may have settled on the mirror meanwhile, so the way out is through a bake.
     :resting(fault) => {
@@ -272,44 +258,20 @@ fn Machine.due_change(self, sample: Sample, second: Observation?, chime: Chime) 
 fn is_dark(sample: Sample) -> Bool { sample.beam < dimmest_beam }
 
 fn Machine.apply(edit self, change: Change, sample: Sample) {
+  @freezes.note(change)
   @thinning.note(change, @is_out_of_reach)
   match change {
     :bake_begins => @enter(:baking(Bake(is_dark(sample))))
     :bake_finishes => {
       @dry_beam = sample.beam
       @since_bake = 0
-      @since_freeze = long_ago
-      @since_failed_freeze = long_ago
       @has_measured = false
       @enter(:regulating)
     }
     :freeze_begins => @enter(:freezing)
-    :freeze_works => {
-      @since_freeze = 0
-      @enter(:regulating)
-    }
-    :freeze_is_given_up => {
-      @since_freeze = 0
-      @since_failed_freeze = 0
-      @enter(:regulating)
-    }
+    :freeze_works | :freeze_is_given_up => @enter(:regulating)
     :rest_begins(fault) => @enter(:resting(fault))
   }
-}
-
-// A film that balances below the freezing setpoint needs no forcing, which would only warm it.
-fn Machine.should_freeze(self, seen: Observation) -> Bool {
-  @evidence.label() == :doubtful
-    and seen.film >= certain_film
-    and @since_failed_freeze >= refreeze_seconds
-    and freezing_setpoint < @regulator.balance_point(:doubtful) < @warmest_to_freeze(seen)
-}
-
-// Ice that's let go in a thaw leaves thick water, which is dried above zero. If the low estimate
-// from that were trusted, freezing and melting would never end.
-fn Machine.warmest_to_freeze(self, seen: Observation) -> Temperature {
-  may_be_meltwater = seen.mirror > 0 and @since_freeze < thinning.longest_seconds
-  if may_be_meltwater { warmest_worth_freezing - drying_error } else { warmest_worth_freezing }
 }
 
 fn Machine.enter(edit self, stage: Stage) {
@@ -331,7 +293,7 @@ fn Machine.act(edit self, sample: Sample, second: Observation?) -> Output {
       Output { drive, status: :cleaning }
     }
     :freezing => {
-      drive = @thermostat.drive_toward(freezing_setpoint, sample.mirror else never)
+      drive = @thermostat.drive_toward(freeze.setpoint, sample.mirror else never)
       Output { drive, status: :settling }
     }
     :regulating => {
@@ -369,14 +331,10 @@ fn Machine.has_lost_patience(self, seen: Observation, setpoint: Temperature) -> 
 
 fn Machine.setpoint(self, seen: Observation) -> Temperature {
   if seen.film < certain_film { return coldest_setpoint }  // Cool until mist forms.
-  wanted = @regulator.setpoint(seen.film, @evidence.label())
-  if wanted > ice_ceiling and @should_keep_ice() { ice_ceiling } else { wanted }
-}
-
-// In a thaw, the ice has to be let go.
-fn Machine.should_keep_ice(self) -> Bool {
-  @evidence.label() == :frost
-    and (@since_freeze < recovery_seconds or @regulator.balance_point(:frost) < ice_ceiling)
+  label = @evidence.label()
+  wanted = @regulator.setpoint(seen.film, label)
+  is_capped = wanted > ice_ceiling and @freezes.should_keep_ice(label, @regulator)
+  if is_capped { ice_ceiling } else { wanted }
 }
 
 fn Machine.regulating_status(self, seen: Observation, sample: Sample) -> Status {
