@@ -10,29 +10,15 @@ import ./journal {
   Entry, finishes_bake, is_at_work, is_undisturbed_since_bake, moves_bake, passes_over,
 }
 import ./observation { Observation, certain_film, dimmest_beam }
-import ./phase { Evidence, is_surely_ice, is_surely_water }
+import ./phase { Evidence, Label, is_surely_ice, is_surely_water }
+import ./reach { Reach }
 import ./regulator { Regulator, coldest_setpoint }
 import ./stage { Change, Stage }
-import ./status { Fault, Reading, Status, has_right_humidity }
+import ./status { Reading, Status, has_right_humidity }
 import ./steadiness { Window, has_stayed_steady }
 import ./thermostat { Thermostat }
 import ./thinning { Thinning }
 import ./timer { Timer, long_ago, tick }
-
-// In drier air than this, dirt can gather nearly as fast as frost, which spoils the balance.
-const lowest_reading = -60_000
-
-// The mirror is under control while it's this near its setpoint, and not below the lowest reading.
-const tracking_tolerance = 50
-
-// How long the mirror may be out of control before that's a fault.
-const patience_seconds = 600
-
-// In deep cold, the first film after a bake takes over 20 minutes to form. It's given this long.
-const forming_seconds = 1800
-
-// A working cooler keeps the mirror less than this far above its setpoint while a film grows.
-const cooling_tolerance = 1000
 
 // How long to rest in a fault before trying whether a bake will cure it.
 const retry_seconds = 600
@@ -65,13 +51,10 @@ type Machine {
   stage: Stage = :baking(Bake()),
   in_stage: Timer = 0,
   since_bake: Timer = 0,
-  out_of_control: Timer = 0,
-  under_control: Timer = 0,
-  is_out_of_reach: Bool = false,
-  has_measured: Bool = false,  // Whether a reading has come since the last bake.
-  dry_beam: Light = 0,         // This is measured at the end of each bake.
+  dry_beam: Light = 0,  // This is measured at the end of each bake.
   freezes: Freezes = Freezes(),
   thinning: Thinning = Thinning(),
+  reach: Reach = Reach(),
   window: Window = Window(),
   evidence: Evidence = Evidence(),
   air: Air = Air(),
@@ -217,7 +200,7 @@ fn Machine.step(edit self, sample: Sample, chime: Chime) -> Output {
   if @due_change(sample, second, chime) is some(change) { @apply(change, sample) }
   @thinning.observe(second)
   output = @act(sample, second)
-  if output.status is :measuring(_) { @has_measured = true }
+  if output.status is :measuring(_) { @reach.note_reading() }
   @in_stage = tick(@in_stage)
   @since_bake = tick(@since_bake)
   @freezes.end_second()
@@ -236,7 +219,7 @@ fn Machine.due_change(self, sample: Sample, second: Observation?, chime: Chime) 
     :regulating => {
       seen = second else return :rest_begins(:dark_beam)
       if is_called_to_bake or @since_bake >= bake.interval_seconds { return :bake_begins }
-      if @thinning.calls_for_bake(@is_out_of_reach) { return :bake_begins }
+      if @thinning.calls_for_bake(@reach.is_lost) { return :bake_begins }
       if @freezes.should_begin(seen, @evidence.label(), @regulator) { return :freeze_begins }
     }
     :freezing => {
@@ -257,32 +240,27 @@ fn Machine.due_change(self, sample: Sample, second: Observation?, chime: Chime) 
 
 fn is_dark(sample: Sample) -> Bool { sample.beam < dimmest_beam }
 
+// Each rule that keeps timers of its own is told of the change, and decides what to reset.
 fn Machine.apply(edit self, change: Change, sample: Sample) {
+  @thinning.note(change, was_out_of_reach: @reach.is_lost)
   @freezes.note(change)
-  @thinning.note(change, @is_out_of_reach)
-  match change {
-    :bake_begins => @enter(:baking(Bake(is_dark(sample))))
-    :bake_finishes => {
-      @dry_beam = sample.beam
-      @since_bake = 0
-      @has_measured = false
-      @enter(:regulating)
-    }
-    :freeze_begins => @enter(:freezing)
-    :freeze_works | :freeze_is_given_up => @enter(:regulating)
-    :rest_begins(fault) => @enter(:resting(fault))
+  @reach.note(change)
+  if change is :bake_finishes {
+    @dry_beam = sample.beam
+    @since_bake = 0
+  }
+
+  @in_stage = 0
+  @stage = match change {
+    :bake_begins => :baking(Bake(starts_dark: is_dark(sample)))
+    :bake_finishes | :freeze_works | :freeze_is_given_up => :regulating
+    :freeze_begins => :freezing
+    :rest_begins(fault) => :resting(fault)
   }
 }
 
-fn Machine.enter(edit self, stage: Stage) {
-  @stage = stage
-  @in_stage = 0
-  @out_of_control = 0
-  @under_control = 0
-  @is_out_of_reach = false
-}
-
-fn Machine.act(edit self, sample: Sample, second: Observation?) -> Output {
+// This and `regulating_status` are inline because a call of either adds 2% to the work of a run.
+inline fn Machine.act(edit self, sample: Sample, second: Observation?) -> Output {
   proved require @stage is :resting(_) or sample.mirror is not none
   proved require @stage is :resting(_) | :baking(_) or second is not none
 
@@ -298,58 +276,39 @@ fn Machine.act(edit self, sample: Sample, second: Observation?) -> Output {
     }
     :regulating => {
       seen = second else never
-      drive = @regulate(seen)
-      Output { drive, status: @regulating_status(seen, sample) }
+      label = @evidence.label()
+      setpoint = @setpoint(seen, label)
+      @reach.observe(seen, setpoint, @since_bake)
+      drive = @thermostat.drive_toward(setpoint, seen.mirror)
+      Output { drive, status: @regulating_status(seen, label, sample.air) }
     }
   }
 }
 
-fn Machine.regulate(edit self, seen: Observation) -> Drive {
-  setpoint = @setpoint(seen)
-  is_controlled =
-    (setpoint - seen.mirror).abs() <= tracking_tolerance and seen.mirror >= lowest_reading
-  @under_control = if is_controlled { tick(@under_control) } else { 0 }
-  @out_of_control = if is_controlled { 0 } else { tick(@out_of_control) }
-  @is_out_of_reach = not is_controlled and (@is_out_of_reach or @has_lost_patience(seen, setpoint))
-  @thermostat.drive_toward(setpoint, seen.mirror)
-}
-
-fn Machine.has_lost_patience(self, seen: Observation, setpoint: Temperature) -> Bool {
-  if @has_measured or @since_bake > forming_seconds { return @out_of_control > patience_seconds }
-
-  // The fault is due by now, even if a failed freeze or a chance moment on the setpoint has
-  // restarted the count.
-  if @since_bake == forming_seconds { return @out_of_control > patience_seconds / 2 }
-
-  // Mist shows within 10 minutes in any air that can be measured. After that, the mirror may have
-  // to stay below the lowest reading for a long while, to grow the rest of the film.
-  is_forming_frost = seen.film >= certain_film
-    and not thinning.is_too_thick(seen)
-    and seen.mirror < min(setpoint + cooling_tolerance, phase.freezing_temperature)
-  @out_of_control > patience_seconds and not is_forming_frost
-}
-
-fn Machine.setpoint(self, seen: Observation) -> Temperature {
+fn Machine.setpoint(self, seen: Observation, label: Label) -> Temperature {
   if seen.film < certain_film { return coldest_setpoint }  // Cool until mist forms.
-  label = @evidence.label()
   wanted = @regulator.setpoint(seen.film, label)
   is_capped = wanted > ice_ceiling and @freezes.should_keep_ice(label, @regulator)
   if is_capped { ice_ceiling } else { wanted }
 }
 
-fn Machine.regulating_status(self, seen: Observation, sample: Sample) -> Status {
-  if @is_out_of_reach { return :fault(:out_of_reach) }
+inline fn Machine.regulating_status(
+  self,
+  seen: Observation,
+  label: Label,
+  air: Temperature,
+) -> Status {
+  if @reach.is_lost { return :fault(:out_of_reach) }
 
   // In very dry air, the film changes so slowly that a stuck mirror looks steady without being in
   // balance.
-  if @under_control < steadiness.required_seconds or not @window.is_steady() { return :settling }
+  if not @reach.has_stayed_in_control() or not @window.is_steady() { return :settling }
 
   // The second that ended the bake was measured against the old dry beam, so it can't count.
   if @since_bake < steadiness.required_seconds { return :settling }
   if not @air.is_calm() { return :settling }
 
   // A steady mirror may still wander by 0.1 degrees, which alone is about 1% of the vapor.
-  label = @evidence.label()
   if not @regulator.is_in_balance(seen.mirror, label) { return :settling }
-  :measuring(Reading(label, seen.mirror, sample.air))
+  :measuring(Reading(label, seen.mirror, air))
 }

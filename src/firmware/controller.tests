@@ -1,5 +1,6 @@
 // These feed the controller scripted samples, which take no notice of its drive.
 import ./device { full_drive }
+import ./status { Fault }
 
 const hot_and_dry = Sample { mirror: 80_000, air: 20_000, beam: 900_000 }
 const misted = Sample { mirror: 10_000, air: 20_000, beam: 600_000 }
