@@ -18,7 +18,7 @@ import ./status { Reading, Status, has_right_humidity }
 import ./steadiness { Window, has_stayed_steady }
 import ./thermostat { Thermostat }
 import ./thinning { Thinning }
-import ./timer { Timer, long_ago, tick }
+import ./timer { Timer, tick }
 
 // How long to rest in a fault before trying whether a bake will cure it.
 const retry_seconds = 600
@@ -32,7 +32,7 @@ pub type Controller {
   } else {
     @journal.last() is some(latest) and latest.status is not :cleaning
   }
-  claim if @machine.since_bake < long_ago and @machine.stage is :regulating | :freezing {
+  claim if @machine.stage is :regulating | :freezing {
     is_undisturbed_since_bake(@journal, @journal.size - @machine.since_bake)
       and @journal[@journal.size - @machine.since_bake].sample.beam == @machine.dry_beam
   }
@@ -98,9 +98,7 @@ pub fn Controller.step(edit self, sample: Sample, chime: Chime = :quiet) -> Outp
     == if finishes_bake(@journal, @journal.size - 1) { sample.beam } else { (old self).dry_beam() }
 
   // A reading is published only after both film and temperature have stayed steady.
-  claim if result.status is :measuring(reading) {
-    has_stayed_steady(@past()) and sample.mirror == reading.mirror
-  }
+  claim if result.status is :measuring(_) { has_stayed_steady(@past()) }
 
   // Dirt can't have faked the film: the dry beam is from a bake that finished under four hours ago,
   // and no sensor has failed since. All 60 steady seconds came after it.
@@ -119,16 +117,12 @@ pub fn Controller.step(edit self, sample: Sample, chime: Chime = :quiet) -> Outp
       and (reading.label == :frost) == is_surely_ice(@past())
   }
 
-  // Nobody is told of frost on a thawed mirror or dew on a freezing one, or given a guess.
-  claim if result.status is :measuring(reading) {
-    match reading.label {
-      :dew => reading.mirror > 0
-      :frost => reading.mirror < 0
-      :doubtful => reading.humidity is none
-    }
-  }
+  // Nobody is told of frost on a thawed mirror or dew on a freezing one.
+  claim if result.status is :measuring(reading) and reading.label == :dew { reading.mirror > 0 }
+  claim if result.status is :measuring(reading) and reading.label == :frost { reading.mirror < 0 }
 
-  // The humidity follows from the label and from this second's two thermometers.
+  // The humidity follows from the label and from this second's two thermometers, and a doubtful
+  // film has none.
   claim if result.status is :measuring(reading) {
     sample.mirror == reading.mirror and has_right_humidity(reading, sample.air)
   }
@@ -177,6 +171,9 @@ pub fn Controller.step(edit self, sample: Sample, chime: Chime = :quiet) -> Outp
 
 // A time that's passed over leaves no trace, so it can't be made up later, or move a bake or a
 // retry. Nor does the chime an hour before, unless it moves the four-hour bake.
+//
+// Nothing calls this. It's here only to carry the proof, which has to compare two steps, and a
+// claim can't take a step by itself.
 pub fn ignores_chime(controller: Controller, sample: Sample, chime: Chime) -> ProofOnly<Bool> {
   claim if chime == :bake_time and passes_over(controller.journal, sample) { result }
   claim if chime == :hour_to_go and not moves_bake(controller.journal, sample) { result }
