@@ -109,7 +109,7 @@ For any run that reaches the end of its history:
 - Every second is counted once, as the firmware gave it: measuring, settling, cleaning or fault. Those counts add up to the history's length. Each second of measuring is also counted under its label.
 - Every second is passed on for output once, in order, with its own time and just what the firmware gave.
 - With `--bake-every`, the clock calls for a bake at each multiple of SECONDS from 0:00, and at no other time. It gives notice just an hour before each, unless that's a multiple too. Without the option, the clock does neither.
-- Whenever a four-hour bake is due, the clock's next time is that very second or at least 58 minutes away. So one that works either begins on the clock, or finishes too early to pass that time over.
+- Whenever a four-hour bake is due, the clock's next time is that very second or at least 59 minutes away. So one that works either begins on the clock, or finishes too early to pass that time over.
 
 For the seconds that are handed to a `--csv` series:
 - Each goes to exactly one period, the one that its time is in, and to the count for its label or state. No period is skipped or repeated.

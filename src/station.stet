@@ -55,11 +55,12 @@ pub fn run<E>(
   }
 
   // A four-hour bake can't cost the clock a time. Whenever one is due, the next time is that very
-  // second or at least 58 minutes away, and a bake is over in 90 seconds.
+  // second or at least 59 minutes away: the hour that's kept clear, less the minute that the bake
+  // may wait for a freeze. That's ample for its 90 seconds and the 30 minutes after them.
   claim before Controller.step(stepped, _, _) {
     if bake_every is some(interval) and stepped.bake_age() is some(age) and age >= 4 * 3600 {
       past = (history.rows[0].time + Controller.step.calls.size) % interval
-      past == 0 or interval - past >= 58 * 60
+      past == 0 or interval - past >= 59 * 60
     }
   }
 
@@ -69,14 +70,14 @@ pub fn run<E>(
     invariant totals.seconds() == rows[next - 1].time - rows[0].time
     invariant published().size == totals.seconds() and show.calls.size == totals.seconds()
     invariant totals.is_count_of(published())
-    invariant is_clear_of_clock(firmware.bake_age(), rows[next - 1].time, bake_every)
+    invariant is_next_bake_well_timed(firmware.bake_age(), rows[next - 1].time, bake_every)
 
     (from, to) = (rows[next - 1], rows[next])
     for time in from.time..to.time {
       invariant totals.seconds() == time - rows[0].time
       invariant published().size == totals.seconds() and show.calls.size == totals.seconds()
       invariant totals.is_count_of(published())
-      invariant is_clear_of_clock(firmware.bake_age(), time, bake_every)
+      invariant is_next_bake_well_timed(firmware.bake_age(), time, bake_every)
 
       conditions = weather.between(from, to, time)
       sample = rig.sample(conditions)
@@ -103,11 +104,13 @@ fn chime_at(time: Time, bake_every: BakeInterval?) -> Chime {
   }
 }
 
-// Once the clock's next time is under an hour away, no four-hour bake is due in the hour before it.
-spec fn is_clear_of_clock(bake_age: Int?, time: Int, bake_every: BakeInterval?) -> Bool {
+// This is what the notice achieves. Once the clock's next time is under an hour away, the four-hour
+// bake is due either at that time or later, or else a full hour or more before it.
+spec fn is_next_bake_well_timed(bake_age: Int?, time: Int, bake_every: BakeInterval?) -> Bool {
   (some(age), some(interval)) = (bake_age, bake_every) else return true
-  to_go = interval - time % interval
-  age <= 4 * 3600 + 61 and (to_go >= 3600 or not (4 * 3600 < age + to_go < 5 * 3600))
+  next_time = time + interval - time % interval
+  due = time - age + 4 * 3600
+  if next_time - time < 3600 { due >= next_time or due <= next_time - 3600 } else { true }
 }
 
 // A claim can't name a callback's calls, so they all go through this.

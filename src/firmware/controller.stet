@@ -7,7 +7,8 @@ import ./bake { Bake, Chime }
 import ./device { Drive, Light, Sample, Temperature }
 import ./freeze { Freezes, ice_ceiling }
 import ./journal {
-  Entry, finishes_bake, is_at_work, is_undisturbed_since_bake, moves_bake, passes_over,
+  Entry, finishes_bake, is_at_work, is_undisturbed_since_bake, moves_bake, oldest_bake_age,
+  passes_over,
 }
 import ./observation { Observation, certain_film, dimmest_beam }
 import ./phase { Evidence, Label, is_surely_ice, is_surely_water }
@@ -41,9 +42,9 @@ pub type Controller {
     == (@journal.last() is some(latest) and is_at_work(latest.status))
 
   // A freeze puts the four-hour bake off by a minute at most, so that timer never stops.
-  claim if @machine.stage is :regulating { @machine.since_bake <= 4 * 3600 + 61 }
+  claim if @machine.stage is :regulating { @machine.since_bake <= oldest_bake_age() }
   claim if @machine.stage is :freezing {
-    @machine.in_stage <= 60 and @machine.since_bake <= 4 * 3600 + @machine.in_stage
+    @machine.in_stage <= 60 and @machine.since_bake < 4 * 3600 + @machine.in_stage
   }
 
 // This is apart from the journal because the two only agree between steps.
@@ -143,12 +144,16 @@ pub fn Controller.step(edit self, sample: Sample, chime: Chime = :quiet) -> Outp
   // The age is that of the last finished bake, and is never more than a freeze past four hours.
   claim (@bake_age() is not none) == is_at_work(result.status)
   claim if @bake_age() is some(age) {
-    age <= 4 * 3600 + 61 and is_undisturbed_since_bake(@journal, @journal.size - age)
+    age <= oldest_bake_age() and is_undisturbed_since_bake(@journal, @journal.size - age)
   }
 
-  // It goes up a second at a time, and a chime leaves no bake due within the hour that follows it.
-  claim if @bake_age() is some(age) and age != 1 {
-    (old self).bake_age() == age - 1 and (chime == :quiet or not (3 * 3600 < age - 1 < 4 * 3600))
+  // It starts at 1 when a bake finishes, and goes up a second at a time.
+  claim if @bake_age() is some(age) { age == ((old self).bake_age() else 0) + 1 }
+
+  // If the four-hour bake is due within the hour, either chime ends the wait for it: a bake begins,
+  // or else a sensor's fault does.
+  claim if chime is :bake_time | :hour_to_go and (old self).bake_age() is some(age) {
+    if 3 * 3600 < age < 4 * 3600 { @bake_age() is none }
   }
 
   // Cleaning never goes on for more than 90 seconds in a row.

@@ -52,3 +52,8 @@ pub spec fn moves_bake(journal: [Entry], sample: Sample) -> Bool {
     is_undisturbed_since_bake(journal, at) and journal.size < at + 4 * 3600 < journal.size + 3600
   }
 }
+
+// The oldest that a bake can be before the next begins. That's due after four hours, but waits for
+// a freeze. The last freeze can begin one second earlier and take 60 seconds, and the bake begins
+// in the second after it ends: four hours, less 1, plus 60, plus 1.
+pub spec fn oldest_bake_age() -> Int { 4 * 3600 + 60 }
