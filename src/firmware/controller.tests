@@ -6,16 +6,30 @@ const hot_and_dry = Sample { mirror: 80_000, air: 20_000, beam: 900_000 }
 const misted = Sample { mirror: 10_000, air: 20_000, beam: 600_000 }
 const supercooled = Sample { ..misted, mirror: -10_000 }
 const dark = Sample { ..misted, beam: 0 }
+const too_dry = Sample { ..hot_and_dry, mirror: -45_000 }  // Even this cold, there's no mist.
 
-// Repeats a sample, and expects the same status each time.
-fn Controller.stays(edit self, status: Status, seconds: Int, sample: Sample) {
-  for _ in 0..seconds { expect @step(sample).status == status }
+// Repeats a sample and a chime, and expects the same status each time.
+fn Controller.stays(
+  edit self,
+  status: Status,
+  seconds: Int,
+  sample: Sample,
+  chime: Chime = :quiet,
+) {
+  for _ in 0..seconds { expect @step(sample, chime).status == status }
 }
 
 // Returns the last status.
 fn Controller.after(edit self, seconds: Int, sample: Sample) -> Status {
   for _ in 1..seconds { _ = @step(sample) }
   @step(sample).status
+}
+
+// Expects a fault from one broken sample, and then a whole bake of this bare mirror.
+fn Controller.bakes_after(edit self, fault: Fault, broken: Sample, bare: Sample = hot_and_dry) {
+  @stays(:fault(fault), 1, broken)
+  @stays(:cleaning, 6, bare)
+  @stays(:settling, 1, bare)
 }
 
 fn freshly_baked() -> Controller {
@@ -69,7 +83,6 @@ test "a sensor's fault rests the cooler at once, and ends with a bake" {
 }
 
 test "10 minutes without mist is a fault, but the cooler keeps trying" {
-  too_dry = Sample { ..hot_and_dry, mirror: -45_000 }
   var controller = freshly_baked()
   controller.stays(:settling, 599, too_dry)
   expect controller.step(too_dry) == Output { drive: -full_drive, status: :fault(:out_of_reach) }
@@ -85,9 +98,7 @@ test "the first frost after each bake has 30 minutes to form" {
     controller.stays(:fault(:out_of_reach), 1, deep_frost)
     expect controller.after(200, Sample { ..misted, mirror: -55_000 }) is :measuring(_)
 
-    controller.stays(:fault(:dark_beam), 1, dark)
-    controller.stays(:cleaning, 6, hot_and_dry)
-    controller.stays(:settling, 1, hot_and_dry)
+    controller.bakes_after(:dark_beam, dark)
   }
 }
 
@@ -122,7 +133,6 @@ test "a freeze that runs past four hours is followed by a bake, and not by a rea
 }
 
 test "a fault out of reach doesn't put off the next bake" {
-  too_dry = Sample { ..hot_and_dry, mirror: -45_000 }
   var controller = freshly_baked()
   controller.stays(:settling, 599, too_dry)
   controller.stays(:fault(:out_of_reach), 4 * 3600 - 600, too_dry)
@@ -149,9 +159,7 @@ test "the second that ends a bake doesn't count as steady, whatever the old dry 
   // Against the old dry beam, this bare mirror looks like a film on target.
   bare = Sample { ..hot_and_dry, beam: 600_000 }
   var controller = freshly_baked()
-  controller.stays(:fault(:no_thermometer), 1, Sample { ..bare, mirror: none })
-  controller.stays(:cleaning, 6, bare)
-  controller.stays(:settling, 1, bare)
+  controller.bakes_after(:no_thermometer, Sample { ..bare, mirror: none }, bare)
 
   filmed = Sample { ..bare, beam: 400_000 }
   controller.stays(:settling, 59, filmed)
@@ -220,9 +228,7 @@ test "a freeze is given up after 60 seconds, and tried again 30 minutes later" {
 test "a bake ends the wait for another freeze" {
   var controller = freshly_baked()
   expect controller.seconds_freezing(300, supercooled).size == 60
-  controller.stays(:fault(:dark_beam), 1, dark)
-  controller.stays(:cleaning, 6, hot_and_dry)
-  controller.stays(:settling, 1, hot_and_dry)
+  controller.bakes_after(:dark_beam, dark)
   expect controller.seconds_freezing(300, supercooled).size == 60
 }
 
@@ -266,20 +272,17 @@ test "a dark beam ends a freeze at once" {
   expect controller.step(dark) == Output { drive: 0, status: :fault(:dark_beam) }
 }
 
-// A second in which the clock calls for a bake.
-fn Controller.at_bake_time(edit self, sample: Sample) -> Status { @step(sample, :bake_time).status }
-
 test "the clock starts a bake at once, while measuring, settling or out of reach" {
   (sample, before) = each(
     (misted, Status.measuring(Reading(:dew, 10_000, 20_000))),
     (Sample { ..misted, beam: 605_000 }, Status.settling),
-    (Sample { ..hot_and_dry, mirror: -45_000 }, Status.fault(:out_of_reach)),
+    (too_dry, Status.fault(:out_of_reach)),
   )
 
   var controller = freshly_baked()
   _ = controller.after(1700, if before is :settling { misted } else { sample })
   expect controller.after(300, sample) == before
-  expect controller.at_bake_time(sample) == :cleaning
+  controller.stays(:cleaning, 1, sample, :bake_time)
   controller.stays(:cleaning, 5, hot_and_dry)
   controller.stays(:settling, 1, hot_and_dry)
 }
@@ -290,7 +293,7 @@ test "the clock starts a bake in any second of a forced freeze, and in the one t
   for _ in 0..100 {
     if controller.seconds_freezing(1, supercooled).is_empty() { continue }
     var called = copy controller
-    expect called.at_bake_time(supercooled) == :cleaning
+    called.stays(:cleaning, 1, supercooled, :bake_time)
     tries += 1
   }
 
@@ -301,24 +304,25 @@ test "the clock is heeded from exactly 30 minutes after a bake" {
   seconds = each(1799, 1800)
   var controller = freshly_baked()
   _ = controller.after(seconds - 1, misted)
-  expect (controller.at_bake_time(misted) == :cleaning) == (seconds == 1800)
+  expect (controller.step(misted, :bake_time).status == :cleaning) == (seconds == 1800)
 }
 
 test "a time that's passed over isn't made up, and doesn't put off the four-hour bake" {
   var controller = freshly_baked()
   reading = controller.after(999, misted)
-  expect controller.at_bake_time(misted) == reading
+  controller.stays(reading, 1, misted, :bake_time)
   controller.stays(reading, 4 * 3600 - 1001, misted)
   controller.stays(:cleaning, 1, misted)
 }
 
-test "the clock neither restarts a bake nor hurries the retry of one that failed" {
+test "neither chime restarts a bake, ends its fault or hurries its retry" {
+  (chime, seconds) = each((Chime.bake_time, 2000), (Chime.hour_to_go, 3 * 3600))
   (sample, fault) = each((misted, Fault.bake_failed), (dark, Fault.dark_beam))
   var controller = freshly_baked()
-  _ = controller.after(2000, misted)
-  expect controller.at_bake_time(misted) == :cleaning
-  for _ in 0..89 { expect controller.at_bake_time(sample) == :cleaning }
-  for _ in 0..600 { expect controller.at_bake_time(sample) == :fault(fault) }
+  _ = controller.after(seconds, misted)
+  controller.stays(:cleaning, 1, misted, chime)
+  controller.stays(:cleaning, 89, sample, chime)
+  controller.stays(:fault(fault), 600, sample, chime)
   controller.stays(:cleaning, 1, sample)
 }
 
@@ -344,14 +348,14 @@ test "a moved bake starts at once, while settling, freezing or out of reach" {
   (sample, seconds, before) = each(
     (Sample { ..misted, beam: 605_000 }, 30, Status.settling),
     (supercooled, 30, Status.settling),
-    (Sample { ..hot_and_dry, mirror: -45_000 }, 700, Status.fault(:out_of_reach)),
+    (too_dry, 700, Status.fault(:out_of_reach)),
   )
 
   var controller = freshly_baked()
   _ = controller.after(3 * 3600, misted)
   expect controller.after(seconds, sample) == before
   expect (controller.machine.stage is :freezing) == (sample == supercooled)
-  expect controller.step(sample, :hour_to_go).status == :cleaning
+  controller.stays(:cleaning, 1, sample, :hour_to_go)
   controller.stays(:cleaning, 5, hot_and_dry)
   controller.stays(:settling, 1, hot_and_dry)
 }
@@ -360,21 +364,5 @@ test "a bake that's due exactly an hour before the time isn't moved, so it waits
   var controller = freshly_baked()
   _ = controller.after(4 * 3600 - 31, misted)
   expect controller.seconds_freezing(30, supercooled).last() == 29
-  expect controller.step(supercooled, :hour_to_go).status == :settling
-}
-
-test "a moved bake doesn't restart a bake, end a sensor's fault or hurry a retry" {
-  (sample, fault) = each((misted, Fault.bake_failed), (dark, Fault.dark_beam))
-  var controller = freshly_baked()
-  _ = controller.after(3 * 3600, misted)
-  expect controller.step(misted, :hour_to_go).status == :cleaning
-  for _ in 0..89 {
-    expect controller.step(sample, :hour_to_go).status == :cleaning
-  }
-
-  for _ in 0..600 {
-    expect controller.step(sample, :hour_to_go).status == :fault(fault)
-  }
-
-  controller.stays(:cleaning, 1, sample)
+  controller.stays(:settling, 1, supercooled, :hour_to_go)
 }
