@@ -1,6 +1,7 @@
 // These tests run the real main on a simulated machine.
 import random
 import server/scenarios { CommandResult, run_command, write_file }
+import ./made_up_weather { drawn_mishap }
 import ./series_model
 
 const mild = "0:00 10 70 0\n0:05 10 70 0\n"
@@ -495,10 +496,9 @@ fn drawn_weather(edit rng: random.Rng) -> Text {
   var text = "", time = rng.below(200_000)
   usual_air = if rng.chance(0.4) { 0.0 } else { -60.0 + 100.0 * rng.float() }
   for _ in 0..rng.between(2, 5) {
-    clock = "{time / 3600}:{(time / 60 % 60).zero_pad(2)}:{(time % 60).zero_pad(2)}"
-    air = (usual_air - 2.0 + 4.0 * rng.float()).to_fixed(2)
-    mishap = if rng.chance(0.15) { rng.choice(weather.Mishap.all)?.name } else { none }
-    text += "{clock} {air} {rng.between(80, 100)} {rng.between(0, 100)} {mishap else ""}\n"
+    air = (100.0 * (usual_air - 2.0 + 4.0 * rng.float())).round() / 100.0
+    mishap = drawn_mishap(edit rng, 0.15)
+    text += made_up_weather.row(time, air, F64(rng.between(80, 100)), rng.between(0, 100), mishap)
     time += rng.between(1, 4000)
   }
 

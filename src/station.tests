@@ -2,6 +2,10 @@
 import random
 import ./firmware/phase { Label }
 import ./firmware/status { Humidity }
+import ./made_up_weather {
+  drawn_mishap, fault_free_weather, humidity_for_frost_point, measurable_air, pascals_per_percent,
+  row,
+}
 
 // The accuracy is 1% for the control loops, plus 0.05 Pa for dirt that gathers like film.
 fn allowed_error(pascals: F64) -> F64 { 0.01 * pascals + 0.05 }
@@ -15,10 +19,6 @@ fn is_accurate_percent(humidity: Humidity, percent: F64, air_celsius: F64) -> Bo
   per_percent = pascals_per_percent(air_celsius)
   (F64(humidity.per_mille) / 10.0 - percent).abs()
     < allowed_error(percent * per_percent) / per_percent + 0.05
-}
-
-fn pascals_per_percent(air_celsius: F64) -> F64 {
-  mirror.vapor_pascals(Conditions { air_celsius, humidity_percent: 1.0 })
 }
 
 test "in dry air, the percent is held to the same accuracy as the pressure" {
@@ -184,11 +184,6 @@ test "readings stop as soon as a dying cooler lets the mirror drift" {
   })
 }
 
-fn row(time: Int, air: F64, humidity: F64, dirt: Int, mishap: weather.Mishap? = none) -> Text {
-  "{time / 3600}:{(time / 60 % 60).zero_pad(2)}:{(time % 60).zero_pad(2)} "
-    + "{air} {humidity} {dirt} {mishap?.name else ""}\n"
-}
-
 data Spell { length: Length, air: Air, humidity: Percent, dirt: Percent, mishap: weather.Mishap? }
 type Length = minutes(Count) | seconds(Count)
 type Count = Int where 1 <= it <= 300
@@ -221,7 +216,7 @@ fn gusty_weather(edit rng: random.Rng) -> Text {
     text += row(time, air, humidity, dirt)
     time += rng.between(200, 600)
     for _ in 0..rng.between(1, 4) {
-      mishap = if rng.chance(0.1) { rng.choice(weather.Mishap.all) } else { none }
+      mishap = drawn_mishap(edit rng, 0.1)
       text += row(time, air, humidity, dirt, mishap)
       time += rng.between(1, if rng.chance(0.5) { 3 } else { 60 })
       air = (air + jolt(edit rng, 60.0)).clamp(-70.0, 50.0)
@@ -255,9 +250,8 @@ test "each reading is true through a dirty month of weather that wanders around 
   set_time_limit(120s)
   var rng = random.new(each(u64(1), 2, 3)), text = "", minute = 0
   while minute < 30 * 24 * 60 {
-    mishap = if rng.chance(0.05) { rng.choice(weather.Mishap.all) } else { none }
-    text += "{minute / 60}:{(minute % 60).zero_pad(2)} {rng.float() * 7.0 - 3.5} "
-    text += "{rng.between(85, 100)} 100 {mishap?.name else ""}\n"
+    mishap = drawn_mishap(edit rng, 0.05)
+    text += row(minute * 60, rng.float() * 7.0 - 3.5, F64(rng.between(85, 100)), 100, mishap)
     minute += rng.between(1, 120)
   }
 
@@ -294,20 +288,6 @@ test "the thickest ice that a freeze can leave is given time to thin" {
   expect totals.gaps == 1 and 1200 < totals.longest_gap < 1500 and totals.frost > 2100
 }
 
-// Air that the instrument can measure. It's often humid, which thickens a film, and its dew point
-// is often very low or just below zero, where a film is slowest to thin.
-fn measurable_air(edit rng: random.Rng) -> (F64, F64) {
-  dew_point = match rng.below(4) {
-    0 => -58.0 + 15.0 * rng.float()
-    1 => -0.45 + 0.15 * rng.float()
-    2 => -10.0 * rng.float()
-    else => -58.0 + 80.0 * rng.float()
-  }
-
-  air = dew_point + 25.0 * rng.float().powi(3)
-  (air, 100.0 * pascals_per_percent(dew_point) / pascals_per_percent(air))
-}
-
 test "whatever came before, an hour of still weather and sound hardware gives a reading" {
   set_time_limit(120s)
   var rng = random.new(1)
@@ -316,7 +296,7 @@ test "whatever came before, an hour of still weather and sound hardware gives a 
     dirt = rng.between(0, 100)
     for _ in 0..3 {
       (air, humidity) = measurable_air(edit rng)
-      mishap = if rng.chance(0.3) { rng.choice(weather.Mishap.all) } else { none }
+      mishap = drawn_mishap(edit rng, 0.3)
       text += row(time, air, humidity, dirt, mishap)
       time += rng.between(1, rng.choice([10, 100, 3600]) else panic("there are three"))
     }
@@ -406,26 +386,11 @@ test "the percent is accurate in the worst weather that a search can find" {
   }
 }
 
-// The humidity that gives this frost point, or this dew point above zero, as far as air can hold
-// it.
-fn humidity_for(air: F64, point: F64) -> F64 {
-  pascals = if point < 0.0 {
-    611.2 * (22.46 * point / (272.62 + point)).exp()
-  } else {
-    100.0 * pascals_per_percent(point)
-  }
-
-  min(pascals / pascals_per_percent(air), 100.0)
-}
-
 test "in still weather within reach there's no fault, and a gap is the whole wait for a reading" {
   set_time_limit(120s)
   var rng = random.new(1)
   for _ in 0..300 {
-    // A film forms most slowly at the cold end, and each limit is often met exactly.
-    point = max(-60.0 + 85.0 * rng.float().powi(3), -59.0)
-    air = point + min(-3.0 + 33.0 * rng.float(), 25.0)
-    (humidity, dirt) = (humidity_for(air, point), rng.between(0, 100))
+    (air, humidity, dirt) = fault_free_weather(edit rng)
     text = row(0, air, humidity, dirt) + row(4 * 3600 + 1800, air, humidity, dirt)
     var wait = 0, longest_wait = 0
     totals = run(weather.parse(text), rng.next(), (second, _) => {
@@ -454,7 +419,7 @@ test "air that's too dry to measure is a fault within 30 minutes of the bake" {
   var rng = random.new(1)
   for _ in 0..300 {
     air = -64.0 + 114.0 * rng.float().powi(2)
-    humidity = humidity_for(air, -60.5 - 20.0 * rng.float().powi(4))
+    humidity = humidity_for_frost_point(air, -60.5 - 20.0 * rng.float().powi(4))
     dirt = rng.between(0, 100)
     text = row(0, air, humidity, dirt) + row(1900, air, humidity, dirt)
     expect delay_of_fault(text, rng.next()) <= 1800
@@ -479,7 +444,7 @@ test "a cooler that dies before the film has formed is a fault within 30 minutes
     // In air that's colder than its frost point, ice goes on growing without the cooler.
     point = -60.0 + 58.0 * rng.float().powi(2)
     air = point - 3.0 + 28.0 * rng.float().powi(4)
-    (humidity, dirt, seed) = (humidity_for(air, point), rng.between(0, 100), rng.next())
+    (humidity, dirt, seed) = (humidity_for_frost_point(air, point), rng.between(0, 100), rng.next())
     (start, end) = (row(0, air, humidity, dirt), row(1900, air, humidity, dirt))
     death = second_before_film(start + end, seed, edit rng)
     expect delay_of_fault(start + row(death, air, humidity, dirt, :cooler_dead) + end, seed) <= 1800
@@ -502,7 +467,8 @@ test "a cooler that dies with the first ice is a fault in 30 minutes, however fa
   set_time_limit(120s)
   (air, death) = each((-39.8, 35), (-38.5, 34), (-26.0, 31))
   for millipascals in 300..1500 by 5 {
-    humidity = humidity_for(air, air) + F64(millipascals) / 1000.0 / pascals_per_percent(air)
+    humidity =
+      humidity_for_frost_point(air, air) + F64(millipascals) / 1000.0 / pascals_per_percent(air)
     text = row(0, air, humidity, 5)
       + row(death, air, humidity, 5, :cooler_dead)
       + row(2000, air, humidity, 5)
@@ -517,7 +483,7 @@ test "however often the ice is lost, a film that's easy to freeze is never publi
     var point = -2.0 - 10.0 * rng.float(), text = "", time = 0
     (air, dirt) = (point + 5.0 + 10.0 * rng.float(), rng.between(0, 100))
     for _ in 0..3 {
-      humidity = humidity_for(air, point)
+      humidity = humidity_for_frost_point(air, point)
       text += row(time, air, humidity, dirt)
       time += rng.between(300, 2000)
 
@@ -528,7 +494,7 @@ test "however often the ice is lost, a film that's easy to freeze is never publi
       if not is_outage { point -= 8.0 * rng.float() }
     }
 
-    humidity = humidity_for(air, point)
+    humidity = humidity_for_frost_point(air, point)
     text += row(time, air, humidity, dirt) + row(time + 600, air, humidity, dirt)
     totals = checked_run(text, rng.next(), lag_seconds: 10)
     expect totals.doubtful == 0 and totals.frost > 0
@@ -548,7 +514,7 @@ fn eventful_weather(edit rng: random.Rng) -> Text {
   for _ in 0..5 {
     var (air, humidity) = measurable_air(edit rng)
     if rng.chance(0.15) { humidity = 0.0 }
-    mishap = if rng.chance(0.3) { rng.choice(weather.Mishap.all) } else { none }
+    mishap = drawn_mishap(edit rng, 0.3)
     dirt = rng.between(0, 100)
     text += row(time, air, humidity, dirt, mishap)
     time += rng.between(1, 4 * 3600)
@@ -649,16 +615,14 @@ test "the most frequent bakes cause no fault in still weather within reach" {
   set_time_limit(120s)
   var rng = random.new(1)
   for _ in 0..200 {
-    point = max(-60.0 + 85.0 * rng.float().powi(3), -59.0)
-    air = point + min(-3.0 + 33.0 * rng.float(), 25.0)
-    (humidity, dirt) = (humidity_for(air, point), rng.between(0, 100))
+    (air, humidity, dirt) = fault_free_weather(edit rng)
     text = row(rng.below(3600), air, humidity, dirt) + row(3 * 3600, air, humidity, dirt)
     expect run(weather.parse(text), rng.next(), 3600, (_, _) => {}).fault == 0
   }
 }
 
 test "a bake that's called just as air that's too dry was to be a fault only puts that fault off" {
-  humidity = humidity_for(-60.0, -60.5)
+  humidity = humidity_for_frost_point(-60.0, -60.5)
   var bakes_in_place_of_the_fault = 0
   for start in 1760..1790 {
     var first_fault: Int? = none
@@ -678,7 +642,7 @@ test "an hour of still weather gives a reading, even if the clock calls just as 
   set_time_limit(120s)
 
   // The mild air's film takes half an hour to go, and the next is the slowest to form.
-  (air, humidity) = (-48.0, humidity_for(-48.0, -59.0))
+  (air, humidity) = (-48.0, humidity_for_frost_point(-48.0, -59.0))
   var longest = 0
   for start in 1500..1800 by 5 {
     text = row(start, 3.0, 78.0, 38)
@@ -714,7 +678,7 @@ test "with hours of dirt, any film and any clock, an hour of still weather gives
     dirt = min(rng.between(0, 200), 100)
     for length in [rng.between(3600, 4 * 3600), rng.between(1, 600)] {
       (air, humidity) = measurable_air(edit rng)
-      mishap = if rng.chance(0.3) { rng.choice(weather.Mishap.all) } else { none }
+      mishap = drawn_mishap(edit rng, 0.3)
       text += row(time, air, humidity, dirt, mishap)
       time += length
       text += row(time, air, humidity, dirt, mishap)
@@ -728,7 +692,7 @@ test "with hours of dirt, any film and any clock, an hour of still weather gives
     }
 
     air = point + 25.0 * rng.float()
-    humidity = humidity_for(air, point)
+    humidity = humidity_for_frost_point(air, point)
     text += row(time, air, humidity, dirt) + row(time + 2 * 3600, air, humidity, dirt)
     expect longest_silence(text, time, rng.next(), drawn_interval(edit rng)) < 3600
   }
