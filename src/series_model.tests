@@ -1,5 +1,5 @@
-// A slow model of the series, written from the ticket's words. It keeps every second, works in
-// floats, and shares only the run and the vapor tables with the real code.
+// A slow model of the series, written from README.md's account of it. It keeps every second, works
+// in floats, and shares only the run and the vapor tables with the real code.
 import ./firmware/device { Temperature }
 import ./firmware/vapor
 import ./station { BakeInterval, Second }
